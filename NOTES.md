@@ -1,0 +1,18 @@
+# Notes
+
+## Open questions
+- **Does a radio that only answers count as a team that has taken part?** We say no. A team takes
+  part from its first suggestion. The roster may also have radios on standby, which count toward a
+  majority and ask for no number. Without them, over half of the roster would have to turn out before
+  anyone settled, and any number up to the roster's size would meet the bound.
+- **Is a team that has settled still a contender?** We say no. Its number stays taken, but a radio
+  that knows it has settled leaves it out of the ranking, so latecomers get smaller numbers.
+- **Does a restart keep the radio's disk?** We say yes: it loses only its memory. A radio whose disk
+  is wiped must not rejoin under the same identifier, since others rely on what it told them.
+
+## Rules that must always hold
+1. No two teams ever settle on the same number.
+2. Once a team has settled, its number never changes, even if its radio restarts.
+3. Every number is at least 1, and below twice the count of teams that have taken part so far.
+4. A team that can't reach a majority of the roster keeps waiting. It doesn't settle or give up.
+5. A team that can keep reaching a majority gets a number in the end.
