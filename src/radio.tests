@@ -1,0 +1,98 @@
+fn roster_of(size: Size) -> List<Radio> {
+  List.filled_by(size, seat => Radio(seat, Board.blank(size)))
+}
+
+// Returns the reply that a post would get, without delivering that.
+fn reply_to(edit radios: List<Radio>, from: Seat, to: Seat) -> Message {
+  post = radios[from].posts().first_where(message => message.to == to) else panic("no such post")
+  radios[to].receive(post).send.last() else panic("every post gets a reply")
+}
+
+fn exchange(edit radios: List<Radio>, from: Seat, to: Seat) {
+  reply = reply_to(edit radios, from, to)
+  _ = radios[from].receive(reply)
+}
+
+test "joining saves the suggestion, and posts it to every other radio" {
+  var radios = roster_of(3)
+  actions = radios[1].join()
+  expect radios[1].suggestion() == Suggestion { attempt: 1, number: 1 }
+  expect actions.save == radios[1].board
+  expect actions.send.map(message => message.to) == [0, 2]
+  expect radios[1].join() == Actions {}
+}
+
+test "a team that's alone on the roster settles at once" {
+  var radios = roster_of(1)
+  expect radios[0].join().send.is_empty()
+  expect radios[0].settled_number() == 1
+}
+
+test "half of the roster isn't a majority, however often it replies" {
+  var radios = roster_of(4)
+  _ = radios[0].join()
+  reply = reply_to(edit radios, 0, 1)
+  for _ in 0..5 { _ = radios[0].receive(reply) }
+  expect radios[0].is_waiting()
+  expect radios[0].posts().map(message => message.to) == [2, 3]
+
+  exchange(edit radios, 0, 3)
+  expect radios[0].settled_number() == 1
+  expect radios[0].posts().is_empty()
+}
+
+test "a latecomer learns of a clash from a radio on standby" {
+  var radios = roster_of(3)
+  _ = radios[0].join()
+  exchange(edit radios, 0, 1)
+
+  _ = radios[2].join()
+  exchange(edit radios, 2, 1)
+  expect radios[2].suggestion() == Suggestion { attempt: 2, number: 3 }
+
+  exchange(edit radios, 2, 1)
+  expect radios.map(radio => radio.settled_number()) == [1, none, 3]
+}
+
+test "a reply to an earlier attempt doesn't count" {
+  var radios = roster_of(3)
+  _ = radios[0].join()
+  _ = radios[1].join()
+  late_reply = reply_to(edit radios, 0, 2)
+  exchange(edit radios, 0, 1)
+  _ = radios[0].receive(late_reply)
+  expect radios[0].suggestion() == Suggestion { attempt: 2, number: 2 }
+}
+
+test "a radio saves what it hears, and only if that's news" {
+  var radios = roster_of(3)
+  post = radios[0].join().send[0]
+  expect radios[1].receive(post).save == radios[0].board
+  expect radios[1].receive(post).save is none
+}
+
+test "after a restart, a waiting team gathers its majority again" {
+  var radios = roster_of(5)
+  saved = radios[0].join().save else panic("joining saves")
+  exchange(edit radios, 0, 1)
+  radios[0] = Radio(0, saved)
+
+  exchange(edit radios, 0, 2)
+  expect radios[0].is_waiting()
+  exchange(edit radios, 0, 1)
+  expect radios[0].suggestion() == Suggestion { attempt: 1, number: 1, is_settled: true }
+}
+
+test "after a restart, a settled team keeps its number even against a rival" {
+  var radios = roster_of(3)
+  _ = radios[0].join()
+  reply = reply_to(edit radios, 0, 1)
+  saved = radios[0].receive(reply).save else panic("settling saves")
+  radios[0] = Radio(0, saved)
+  _ = radios[0].join()
+
+  _ = radios[2].join()
+  exchange(edit radios, 2, 0)
+  expect radios[0].settled_number() == 1
+  expect radios[2].suggestion() == Suggestion { attempt: 2, number: 2 }
+}
