@@ -1,0 +1,48 @@
+// All the radios on a roster, their disks, and the messages in the air between them. The caller
+// chooses what happens next, so any message can be late, out of order, repeated or lost.
+import ./board { Board, Seat }
+import ./radio { Actions, Message, Radio }
+
+pub type Fleet {
+  pub readonly radios: List<Radio>,
+  pub readonly air: List<Message> = [],
+  disks: List<Board>,
+}
+
+pub fn Fleet.new(roster_size: Size) -> Fleet {
+  blank = Board.blank(roster_size)
+  Fleet {
+    radios: List.filled_by(roster_size, seat => Radio(seat, blank)),
+    disks: List.filled(roster_size, blank),
+  }
+}
+
+// The count of teams that have taken part.
+pub fn Fleet.team_count(self) -> Size { @radios.count(radio => radio.suggestion() is not none) }
+
+pub fn Fleet.join(edit self, seat: Seat) {
+  actions = @radios[seat].join()
+  carry_out(actions, edit @disks[seat], edit @air)
+}
+
+pub fn Fleet.repost(edit self, seat: Seat) { @air.append(@radios[seat].posts()) }
+
+// The message stays in the air at the same index, and can be delivered again until it's discarded.
+pub fn Fleet.deliver(edit self, index: Size) {
+  seat = @air[index].to
+  actions = @radios[seat].receive(@air[index])
+  carry_out(actions, edit @disks[seat], edit @air)
+}
+
+// The last message in the air takes this one's index.
+pub fn Fleet.discard(edit self, index: Size) { _ = @air.swap_remove(index) }
+
+// A crash in the middle of a step needs no call of its own. Before the save, it's the same as
+// losing the message that came in. After it, it's the same as losing those that went out.
+pub fn Fleet.restart(edit self, seat: Seat) { @radios[seat] = Radio(seat, @disks[seat]) }
+
+fn carry_out(take actions: Actions, edit disk: Board, edit air: List<Message>) {
+  Actions { save, send } = take actions
+  if take save is some(board) { disk = board }
+  air.append(send)
+}

@@ -1,0 +1,106 @@
+import random
+import ./board { CallNumber }
+
+type RosterSize = Int where 1 <= it <= 6
+
+// Each step's number chooses among the seats or the messages that there are.
+type Step = join(u16) | repost(u16) | deliver(u16) | repeat(u16) | lose(u16) | restart(u16)
+
+fn Fleet.take_step(edit self, step: Step) {
+  match step {
+    :join(n) => @join(n % @radios.size)
+    :repost(n) => @repost(n % @radios.size)
+    :restart(n) => @restart(n % @radios.size)
+    _ if @air.is_empty() => {}
+    :repeat(n) => @deliver(n % @air.size)
+    :lose(n) => @discard(n % @air.size)
+    :deliver(n) => {
+      index = n % @air.size
+      @deliver(index)
+      @discard(index)
+    }
+  }
+}
+
+fn random_step(edit rng: random.Rng) -> Step {
+  n = u16(rng.below(60_000))
+  match rng.below(20) {
+    0 | 1 => :join(n)
+    2 | 3 => :repost(n)
+    4 => :restart(n)
+    5 | 6 => :repeat(n)
+    7..=10 => :lose(n)
+    else => :deliver(n)
+  }
+}
+
+fn Fleet.settled_numbers(self) -> List<CallNumber?> { @radios.map(radio => radio.settled_number()) }
+
+// Takes a step, and checks the first four rules in NOTES.md.
+fn Fleet.check_step(edit self, step: Step) {
+  earlier = @settled_numbers()
+  @take_step(step)
+
+  later = @settled_numbers()
+  for seat, radio in @radios {
+    if radio.suggestion() is some(own) { expect own.number < 2 * @team_count() }
+    if earlier[seat] is not none { expect later[seat] == earlier[seat] }
+    if later[seat] is some(number) {
+      expect later.count(other => other == number) == 1
+      expect 2 * @disks.count(disk => disk.slots[seat]?.number == number) > @radios.size
+    }
+  }
+}
+
+// Lets only these radios talk, in a random order, until none of them is waiting.
+fn Fleet.finish_among(edit self, seats: [Seat], edit rng: random.Rng) {
+  for _ in 0..20 {
+    for seat in seats { @repost(seat) }
+    while not @air.is_empty() {
+      index = rng.below(@air.size)
+      is_in_range = seats.has(@air[index].from) and seats.has(@air[index].to)
+      @check_step(if is_in_range { :deliver(u16(index)) } else { :lose(u16(index)) })
+    }
+
+    if not seats.any(seat => @radios[seat].is_waiting()) { return }
+  }
+}
+
+test "the rules hold after any steps" (roster_size: RosterSize, steps: List<Step>) {
+  var fleet = Fleet(roster_size)
+  for step in steps { fleet.check_step(step) }
+}
+
+test "after a long run of faults, any majority can finish without the rest" (
+  roster_size: RosterSize,
+  seed: u32,
+) {
+  var fleet = Fleet(roster_size), rng = random.new(seed)
+  for _ in 0..rng.below(200) { fleet.check_step(random_step(edit rng)) }
+
+  majority = rng.sample(List.filled_by(roster_size, seat => Seat(seat)), roster_size / 2 + 1)
+  for seat in majority { fleet.check_step(:join(u16(seat))) }
+  fleet.finish_among(majority, edit rng)
+  expect majority.all(seat => fleet.radios[seat].settled_number() is not none)
+}
+
+test "half of the roster keeps waiting, and finishes when one more radio is in range" {
+  var fleet = Fleet(6), rng = random.new(each(0..10))
+  for seat in 0..3 { fleet.join(seat) }
+  fleet.finish_among([0, 1, 2], edit rng)
+  expect fleet.radios[..3].all(radio => radio.is_waiting())
+
+  fleet.finish_among([0, 1, 2, 5], edit rng)
+  expect fleet.radios[..3].all(radio => radio.settled_number() is not none)
+}
+
+test "a restart of every radio doesn't free a settled number" {
+  var fleet = Fleet(3), rng = random.new(1)
+  fleet.join(0)
+  fleet.finish_among([0, 1], edit rng)
+  for seat in 0..3 { fleet.restart(seat) }
+
+  fleet.join(2)
+  fleet.finish_among([1, 2], edit rng)
+  expect fleet.settled_numbers() == [1, none, 3]
+}
