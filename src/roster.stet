@@ -1,0 +1,28 @@
+// Makes up the roster for a simulation.
+import random
+import ./settings { Settings }
+
+pub type Role = team | standby | absent
+
+pub data Member { id: u64, role: Role }
+
+// The members have different identifiers and are sorted by them, so a member's index is its seat.
+pub fn draw(settings: Settings, edit rng: random.Rng) -> List<Member> {
+  var roles = List.filled(settings.teams, Role.team)
+  roles.grow_by(settings.standby, :standby)
+  roles.grow_by(settings.absent, :absent)
+  rng.shuffle(edit roles)
+
+  var ids = Set<u64>()
+  while ids.size < roles.size { ids.add(rng.next()) }
+  sorted_ids = ids.keys().sorted()
+
+  List.filled_by(roles.size, seat => Member { id: sorted_ids[seat], role: roles[seat] })
+}
+
+test "a roster has the roles that were asked for, in order of identifier" (seed: Int) {
+  var rng = random.new(seed)
+  members = draw(Settings { teams: 4, standby: 3, absent: 2 }, edit rng)
+  expect Role.all.map(role => members.count(member => member.role == role)) == [4, 3, 2]
+  for seat in 1..members.size { expect members[seat - 1].id < members[seat].id }
+}

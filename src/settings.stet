@@ -1,0 +1,18 @@
+// What a simulation is asked to do. The comments below become the text of --help.
+import cli
+
+pub type Percent = Int where 0 <= it <= 100
+
+// Simulates volunteer teams' radios picking short call numbers without a leader.
+pub data Settings {
+  teams: Size = 5,          // teams that turn out and ask for a number
+  standby: Size = 3,        // radios that answer from the start, but ask for no number
+  absent: Size = 1,         // radios on the roster that never turn up
+  spread: Size = 40,        // teams arrive at random, from tick 0 to this tick
+  loss: Percent = 20,       // percent of messages that are lost
+  repeats: Percent = 5,     // percent of messages that are heard twice
+  patience: Size = 10_000,  // ticks to watch waiting teams for, once nothing else is planned
+  seed: Int = 1,            // the same seed and options give the same run
+}
+
+pub Settings is cli.Cli

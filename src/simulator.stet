@@ -1,0 +1,145 @@
+// Drives a fleet through time. It decides when teams arrive and what becomes of each message, and
+// keeps each team's history. It can change the radios only through Fleet's methods.
+import random
+import ./board { CallNumber, Seat, Suggestion }
+import ./fleet { Fleet }
+import ./roster { Member }
+import ./settings { Percent, Settings }
+
+// A message has one chance in this many of landing on each tick, so messages overtake each other.
+const mean_delay = 3
+
+// A waiting team posts again after this many ticks, which is two round trips on average.
+const repost_interval = 4 * mean_delay
+
+pub type Tick = Int
+
+pub type Event =
+  | suggested(Suggestion)
+  | clashed(number: CallNumber, rivals: List<Seat>, rank: Int)
+  | settled(CallNumber)
+
+pub data Entry { tick: Tick, event: Event }
+
+pub data Device {
+  member: Member,
+  arrives_at: Tick,
+  reposts_at: Tick = 0,
+  history: List<Entry> = [],
+}
+
+fn Device.is_on(self, now: Tick) -> Bool { @member.role is not :absent and now >= @arrives_at }
+
+// What became of the messages that landed. Those that are `missed` reached a radio that was off.
+pub data Traffic { heard: Int = 0, repeated: Int = 0, lost: Int = 0, missed: Int = 0 }
+
+pub type Simulation {
+  pub readonly fleet: Fleet,
+  pub readonly devices: List<Device>,  // by seat
+  pub readonly traffic: Traffic = Traffic {},
+  pub readonly now: Tick = 0,
+  settings: Settings,
+  rng: random.Rng,
+}
+
+// Runs until all that's planned has happened and no team is waiting, or else patience runs out.
+pub fn run(settings: Settings) -> Simulation {
+  var simulation = Simulation(settings)
+  last_planned = simulation.last_planned_tick()
+  loop {
+    simulation.run_tick()
+    if simulation.now >= last_planned and not simulation.has_waiting_team() { break }
+    if simulation.now >= last_planned + settings.patience { break }
+    simulation.now += 1
+  }
+
+  simulation
+}
+
+fn Simulation.new(settings: Settings) -> Simulation {
+  var rng = random.new(settings.seed), devices = List<Device>()
+  members = roster.draw(settings, edit rng)
+  for member in members {
+    arrives_at = if member.role is :team { rng.between(0, settings.spread) } else { 0 }
+    devices.push(Device { member, arrives_at })
+  }
+
+  Simulation { fleet: Fleet(members.size), devices, settings, rng }
+}
+
+fn Simulation.last_planned_tick(self) -> Tick {
+  @devices.map(device => device.arrives_at).max() else 0
+}
+
+pub fn Simulation.has_waiting_team(self) -> Bool { @fleet.radios.any(radio => radio.is_waiting()) }
+
+fn Simulation.run_tick(edit self) {
+  // Going backward, a discard can only move a message that has had its turn, or was sent just now.
+  for index in reverse 0..@fleet.air.size {
+    if @rng.below(mean_delay) == 0 { @land(index) }
+  }
+
+  for seat in 0..@devices.size {
+    if @devices[seat].member.role is :team and @devices[seat].is_on(@now) { @run_team(seat) }
+  }
+}
+
+fn Simulation.run_team(edit self, seat: Seat) {
+  if @fleet.radios[seat].suggestion() is none {
+    @fleet.join(seat)
+    @record_progress(seat, none)
+  } else if @now >= @devices[seat].reposts_at {
+    @fleet.repost(seat)
+    @devices[seat].reposts_at = @now + repost_interval
+  }
+}
+
+fn Simulation.land(edit self, index: Size) {
+  if @happens(@settings.loss) {
+    @traffic.lost += 1
+  } else if not @devices[@fleet.air[index].to].is_on(@now) {
+    @traffic.missed += 1
+  } else {
+    @deliver(index)
+    if @happens(@settings.repeats) {
+      @deliver(index)
+      @traffic.repeated += 1
+    }
+
+    @traffic.heard += 1
+  }
+
+  @fleet.discard(index)
+}
+
+fn Simulation.happens(edit self, chance: Percent) -> Bool { @rng.below(100) < chance }
+
+fn Simulation.deliver(edit self, index: Size) {
+  seat = @fleet.air[index].to
+  earlier = @fleet.radios[seat].suggestion()
+  @fleet.deliver(index)
+  @record_progress(seat, earlier)
+}
+
+// Records what a team's radio has just done, by comparing its suggestion with the one that it had.
+fn Simulation.record_progress(edit self, seat: Seat, earlier: Suggestion?) {
+  own = @fleet.radios[seat].suggestion() else return
+  if own == earlier { return }
+
+  if earlier?.attempt != own.attempt {
+    if earlier is some(clashing) {
+      board = @fleet.radios[seat].board
+      event = Event.clashed(clashing.number, board.rivals(seat, clashing.number), board.rank(seat))
+      @record(seat, event)
+    }
+
+    @record(seat, :suggested(own))
+    @devices[seat].reposts_at = @now + repost_interval
+  }
+
+  if own.is_settled { @record(seat, :settled(own.number)) }
+}
+
+fn Simulation.record(edit self, seat: Seat, take event: Event) {
+  @devices[seat].history.push(Entry { tick: @now, event })
+}

@@ -1,0 +1,78 @@
+type Few = Int where 0 <= it <= 5
+type Spread = Int where 0 <= it <= 150
+type Loss = Int where 0 <= it <= 70
+
+fn Simulation.numbers(self) -> List<CallNumber> {
+  @fleet.radios.filter_map(radio => radio.settled_number())
+}
+
+// A team's history has to be attempts 1, 2, 3 and so on, with a clash between each two, and then at
+// most one settlement. That has to agree with what its radio says at the end.
+fn Simulation.check_history(self, seat: Seat) {
+  var attempts = 0, trying: CallNumber? = none, settled: CallNumber? = none
+  for entry in @devices[seat].history {
+    match entry.event {
+      :suggested(suggestion) => {
+        attempts += 1
+        expect suggestion.attempt == attempts and trying is none and settled is none
+        expect suggestion.number < 2 * @teams_arrived_by(entry.tick)
+        trying = suggestion.number
+      }
+      :clashed(number, rivals, _) => {
+        expect trying.take() == number
+        expect not rivals.is_empty() and not rivals.has(seat)
+      }
+      :settled(number) => {
+        expect trying.take() == number
+        expect 2 * @radios_arrived_by(entry.tick) > @devices.size
+        settled = number
+      }
+    }
+  }
+
+  expect (attempts > 0) == (@devices[seat].member.role is :team)
+  expect settled == @fleet.radios[seat].settled_number()
+}
+
+fn Simulation.teams_arrived_by(self, tick: Tick) -> Int {
+  @devices.count(device => device.member.role is :team and device.arrives_at <= tick)
+}
+
+fn Simulation.radios_arrived_by(self, tick: Tick) -> Int {
+  @devices.count(device => device.member.role is not :absent and device.arrives_at <= tick)
+}
+
+test "with a majority every team gets its own number, and without one none does" (
+  teams: Few,
+  standby: Few,
+  absent: Few,
+  spread: Spread,
+  loss: Loss,
+  repeats: Percent,
+  seed: Int,
+) {
+  has_majority = teams + standby > absent
+  patience = if has_majority { 100_000 } else { 300 }
+  simulation = run(Settings { teams, standby, absent, spread, loss, repeats, patience, seed })
+
+  expect Set.of(simulation.numbers()).size == if has_majority { teams } else { 0 }
+  for seat in 0..simulation.devices.size { simulation.check_history(seat) }
+}
+
+test "two teams on a long roster get numbers from 1 to 3" {
+  numbers = run(Settings { teams: 2, standby: 30, absent: 20, seed: each(0..10) }).numbers()
+  expect numbers.size == 2 and numbers.all(number => number <= 3)
+}
+
+test "when every message is lost, teams keep posting until patience runs out" {
+  simulation = run(Settings { loss: 100, spread: 0, patience: 1200 })
+  expect simulation.now == 1200 and simulation.numbers().is_empty()
+
+  // Five teams each post to eight radios, on tick 0 and then a hundred times more.
+  expect simulation.traffic == Traffic { lost: 5 * 8 * 101 - simulation.fleet.air.size }
+}
+
+test "a seed decides the whole run" {
+  expect run(Settings { seed: 7 }).devices == run(Settings { seed: 7 }).devices
+  expect run(Settings { seed: 7 }).devices != run(Settings { seed: 8 }).devices
+}
