@@ -1,0 +1,95 @@
+// Puts a finished simulation into words.
+import ./board { Seat }
+import ./radio { majority_of }
+import ./roster { Role }
+import ./simulator { Event, Simulation }
+
+pub fn text(simulation: Simulation) -> Text {
+  var teams = List<Seat>()
+  for seat, device in simulation.devices {
+    if device.member.role is :team { teams.push(seat) }
+  }
+
+  teams.sort_by(seat => simulation.devices[seat].arrives_at)
+
+  var sections: List<Text> = [heading(simulation)]
+  for seat in teams { sections.push(history(simulation, seat)) }
+  if not teams.is_empty() { sections.push(call_numbers(simulation, teams)) }
+  sections.push(totals(simulation))
+  sections.join("\n")
+}
+
+fn heading(simulation: Simulation) -> Text {
+  size = simulation.devices.size
+  teams = count_with_role(simulation, :team).with_noun("team", "teams")
+  standby = count_with_role(simulation, :standby)
+  absent = count_with_role(simulation, :absent)
+  "Roster of {size}: {teams}, {standby} on standby, {absent} absent. "
+    + "A majority is {majority_of(size)}.\n"
+}
+
+fn count_with_role(simulation: Simulation, role: Role) -> Int {
+  simulation.devices.count(device => device.member.role == role)
+}
+
+fn history(simulation: Simulation, seat: Seat) -> Text {
+  width = "{simulation.now}".size
+  var lines = "Team {name(simulation, seat)}\n"
+  for entry in simulation.devices[seat].history {
+    tick = "{entry.tick}".pad_start(width)
+    lines.add("  tick {tick}  {describe(simulation, entry.event)}\n")
+  }
+
+  lines
+}
+
+fn describe(simulation: Simulation, event: Event) -> Text {
+  match event {
+    :suggested(suggestion) => "attempt {suggestion.attempt}: suggests {suggestion.number}"
+    :clashed(number, rivals, rank) => {
+      who = if rivals is [rival] { name(simulation, rival) } else { "{rivals.size} teams" }
+      "clashes on {number} with {who}, and ranks {rank}"
+    }
+    :settled(number) => "settles on {number}"
+  }
+}
+
+// Lists the settled teams by number, and then those that are waiting.
+fn call_numbers(simulation: Simulation, teams: [Seat]) -> Text {
+  radios = simulation.fleet.radios
+  var lines = "Call numbers\n"
+  for seat in teams.sorted_by(seat => radios[seat].settled_number() else Int.max_value()) {
+    if radios[seat].settled_number() is some(number) {
+      lines.add("  {"{number}".pad_start(3)}  {name(simulation, seat)}\n")
+    } else {
+      reached = "{radios[seat].witness_count()} of the {majority_of(radios.size)}"
+      lines.add("    -  {name(simulation, seat)}  still waiting, with {reached} radios it needs\n")
+    }
+  }
+
+  lines
+}
+
+fn totals(simulation: Simulation) -> Text {
+  team_count = simulation.fleet.team_count()
+  numbers = simulation.fleet.radios.filter_map(radio => radio.settled_number())
+  var lines = "{numbers.size.with_commas()} of {team_count.with_noun("team", "teams")} "
+  lines.add("settled by tick {simulation.now}.")
+  if numbers.max() is some(highest) {
+    lines.add(" The highest number is {highest}, and the limit is {2 * team_count - 1}.")
+  }
+
+  traffic = simulation.traffic
+  lines.add("\nMessages: {traffic.heard} heard ({traffic.repeated} of them twice), ")
+  lines.add("{traffic.lost} lost, {traffic.missed} out of reach.\n")
+  lines
+}
+
+fn name(simulation: Simulation, seat: Seat) -> Text { id_text(simulation.devices[seat].member.id) }
+
+fn id_text(id: u64) -> Text {
+  digits = id.hex(16).upper_ascii()
+  "{digits[..4]}-{digits[4..8]}-{digits[8..12]}-{digits[12..]}"
+}
+
+expect id_text(0x00ab_1234_5678_9def) == "00AB-1234-5678-9DEF"
