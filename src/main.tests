@@ -33,14 +33,24 @@ test "it prints each team's attempts and final number" with scenarios {
 
     """
   with_tool(() => {
-    expect run_command("--teams 3 --standby 1 --spread 10 --seed 2")
+    expect run_command("--teams 3 --standby 1 --spread 10 --restarts 0 --seed 2")
       == CommandResult { stdout: expected }
+  })
+}
+
+test "a restart is reported with the number that the team kept" with scenarios {
+  with_tool(() => {
+    alone = run_command("--teams 1 --standby 0 --absent 0 --restarts 2")
+    expect alone.stdout.count(", still settled on 1\n") == 2
+
+    waiting = run_command("--teams 1 --standby 0 --absent 1 --restarts 2 --patience 0")
+    expect waiting.stdout.count(", still suggesting 1\n") == 2
   })
 }
 
 test "teams without a majority are reported as waiting, with exit code 1" with scenarios {
   with_tool(() => {
-    outcome = run_command("--teams 2 --standby 1 --absent 3 --spread 0 --patience 500")
+    outcome = run_command("--teams 2 --standby 1 --absent 3 --spread 0 --restarts 0 --patience 500")
     expect outcome.exit_code == 1
     expect outcome.stdout.count("still waiting, with 3 of the 4 radios it needs\n") == 2
     expect outcome.stdout.contains("\n0 of 2 teams settled by tick 500.\n")

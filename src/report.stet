@@ -51,6 +51,10 @@ fn describe(simulation: Simulation, event: Event) -> Text {
       "clashes on {number} with {who}, and ranks {rank}"
     }
     :settled(number) => "settles on {number}"
+    :restarted(downtime, kept) => {
+      state = if kept.is_settled { "settled on" } else { "suggesting" }
+      "restarts, off for {downtime.with_noun("tick", "ticks")}, still {state} {kept.number}"
+    }
   }
 }
 

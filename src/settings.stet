@@ -11,6 +11,7 @@ pub data Settings {
   spread: Size = 40,        // teams arrive at random, from tick 0 to this tick
   loss: Percent = 20,       // percent of messages that are lost
   repeats: Percent = 5,     // percent of messages that are heard twice
+  restarts: Size = 3,       // times that a radio loses its memory and is off for a while
   patience: Size = 10_000,  // ticks to watch waiting teams for, once nothing else is planned
   seed: Int = 1,            // the same seed and options give the same run
 }

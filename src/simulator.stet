@@ -1,5 +1,6 @@
-// Drives a fleet through time. It decides when teams arrive and what becomes of each message, and
-// keeps each team's history. It can change the radios only through Fleet's methods.
+// Drives a fleet through time. It decides when teams arrive, when radios restart and what becomes
+// of each message, and keeps each team's history. It can change the radios only through Fleet's
+// methods.
 import random
 import ./board { CallNumber, Seat, Suggestion }
 import ./fleet { Fleet }
@@ -12,23 +13,35 @@ const mean_delay = 3
 // A waiting team posts again after this many ticks, which is two round trips on average.
 const repost_interval = 4 * mean_delay
 
+// Restarts go on for this many ticks after the last team could arrive, so that some hit settled
+// teams.
+const restart_window = 40
+
+const max_downtime = 20
+
 pub type Tick = Int
 
 pub type Event =
   | suggested(Suggestion)
   | clashed(number: CallNumber, rivals: List<Seat>, rank: Int)
   | settled(CallNumber)
+  | restarted(downtime: Int, kept: Suggestion)
 
 pub data Entry { tick: Tick, event: Event }
 
 pub data Device {
   member: Member,
   arrives_at: Tick,
+  off_until: Tick = 0,
   reposts_at: Tick = 0,
   history: List<Entry> = [],
 }
 
-fn Device.is_on(self, now: Tick) -> Bool { @member.role is not :absent and now >= @arrives_at }
+fn Device.is_on(self, now: Tick) -> Bool {
+  @member.role is not :absent and now >= @arrives_at and now >= @off_until
+}
+
+data Restart { tick: Tick, seat: Seat, downtime: Int }
 
 // What became of the messages that landed. Those that are `missed` reached a radio that was off.
 pub data Traffic { heard: Int = 0, repeated: Int = 0, lost: Int = 0, missed: Int = 0 }
@@ -38,6 +51,7 @@ pub type Simulation {
   pub readonly devices: List<Device>,  // by seat
   pub readonly traffic: Traffic = Traffic {},
   pub readonly now: Tick = 0,
+  planned_restarts: List<Restart>,  // The next one is last.
   settings: Settings,
   rng: random.Rng,
 }
@@ -64,16 +78,40 @@ fn Simulation.new(settings: Settings) -> Simulation {
     devices.push(Device { member, arrives_at })
   }
 
-  Simulation { fleet: Fleet(members.size), devices, settings, rng }
+  planned_restarts = plan_restarts(devices, settings, edit rng)
+  Simulation { fleet: Fleet(members.size), devices, planned_restarts, settings, rng }
+}
+
+fn plan_restarts(devices: [Device], settings: Settings, edit rng: random.Rng) -> List<Restart> {
+  var present = List<Seat>(), restarts = List<Restart>()
+  for seat, device in devices {
+    if device.member.role is not :absent { present.push(seat) }
+  }
+
+  for _ in 0..settings.restarts {
+    seat = rng.choice(present) else break
+    tick = rng.between(devices[seat].arrives_at + 1, settings.spread + restart_window)
+    restarts.push(Restart { tick, seat, downtime: rng.between(1, max_downtime) })
+  }
+
+  restarts.sort_by(restart => -restart.tick)
+  restarts
 }
 
 fn Simulation.last_planned_tick(self) -> Tick {
-  @devices.map(device => device.arrives_at).max() else 0
+  arrivals = @devices.map(device => device.arrives_at)
+  recoveries = @planned_restarts.map(restart => restart.tick + restart.downtime)
+  (arrivals + recoveries).max() else 0
 }
 
 pub fn Simulation.has_waiting_team(self) -> Bool { @fleet.radios.any(radio => radio.is_waiting()) }
 
 fn Simulation.run_tick(edit self) {
+  while @planned_restarts.last() is some(next) and next.tick == @now {
+    @restart(next.seat, next.downtime)
+    _ = @planned_restarts.pop()
+  }
+
   // Going backward, a discard can only move a message that has had its turn, or was sent just now.
   for index in reverse 0..@fleet.air.size {
     if @rng.below(mean_delay) == 0 { @land(index) }
@@ -82,6 +120,15 @@ fn Simulation.run_tick(edit self) {
   for seat in 0..@devices.size {
     if @devices[seat].member.role is :team and @devices[seat].is_on(@now) { @run_team(seat) }
   }
+}
+
+fn Simulation.restart(edit self, seat: Seat, downtime: Int) {
+  @fleet.restart(seat)
+
+  edit device = @devices[seat]
+  device.off_until = max(device.off_until, @now + downtime)
+  device.reposts_at = device.off_until
+  if @fleet.radios[seat].suggestion() is some(kept) { @record(seat, :restarted(downtime, kept)) }
 }
 
 fn Simulation.run_team(edit self, seat: Seat) {

@@ -1,5 +1,6 @@
 type Few = Int where 0 <= it <= 5
 type Spread = Int where 0 <= it <= 150
+type Restarts = Int where 0 <= it <= 40
 type Loss = Int where 0 <= it <= 70
 
 fn Simulation.numbers(self) -> List<CallNumber> {
@@ -27,6 +28,10 @@ fn Simulation.check_history(self, seat: Seat) {
         expect 2 * @radios_arrived_by(entry.tick) > @devices.size
         settled = number
       }
+      :restarted(_, kept) => {
+        expect kept.attempt == attempts
+        expect kept.number == if kept.is_settled { settled } else { trying }
+      }
     }
   }
 
@@ -49,11 +54,13 @@ test "with a majority every team gets its own number, and without one none does"
   spread: Spread,
   loss: Loss,
   repeats: Percent,
+  restarts: Restarts,
   seed: Int,
 ) {
   has_majority = teams + standby > absent
   patience = if has_majority { 100_000 } else { 300 }
-  simulation = run(Settings { teams, standby, absent, spread, loss, repeats, patience, seed })
+  simulation =
+    run(Settings { teams, standby, absent, spread, loss, repeats, restarts, patience, seed })
 
   expect Set.of(simulation.numbers()).size == if has_majority { teams } else { 0 }
   for seat in 0..simulation.devices.size { simulation.check_history(seat) }
@@ -65,11 +72,29 @@ test "two teams on a long roster get numbers from 1 to 3" {
 }
 
 test "when every message is lost, teams keep posting until patience runs out" {
-  simulation = run(Settings { loss: 100, spread: 0, patience: 1200 })
+  simulation = run(Settings { loss: 100, spread: 0, restarts: 0, patience: 1200 })
   expect simulation.now == 1200 and simulation.numbers().is_empty()
 
   // Five teams each post to eight radios, on tick 0 and then a hundred times more.
   expect simulation.traffic == Traffic { lost: 5 * 8 * 101 - simulation.fleet.air.size }
+}
+
+test "every restart happens, before or after settling, and a radio is silent while it's off" {
+  simulation = run(Settings { standby: 0, restarts: 20, seed: each(0..5) })
+  var restarts = 0
+  for device in simulation.devices {
+    var off_until = 0
+    for entry in device.history {
+      if entry.event is :restarted(downtime, _) {
+        restarts += 1
+        off_until = max(off_until, entry.tick + downtime)
+      } else {
+        expect entry.tick >= off_until
+      }
+    }
+  }
+
+  expect restarts == 20 and simulation.numbers().size == 5
 }
 
 test "a seed decides the whole run" {

@@ -17,9 +17,9 @@ check_numbers() {
 }
 
 for seed in $(seq 1 100); do
-  check_numbers 7 --standby 2 --absent 6 --loss 50 --seed "$seed"
+  check_numbers 7 --standby 2 --absent 6 --loss 50 --restarts 20 --seed "$seed"
 done
-check_numbers 300 --standby 20 --absent 80 --spread 0
+check_numbers 300 --standby 20 --absent 80 --spread 0 --restarts 300
 
 code=0
 "$PROGRAM" --absent 8 > out || code=$?
