@@ -57,6 +57,17 @@ test "teams without a majority are reported as waiting, with exit code 1" with s
   })
 }
 
+test "teams behind the ridge wait until they're reconnected" with scenarios {
+  with_tool(() => {
+    apart = run_command("--cut-off 2 --patience 500")
+    expect apart.exit_code == 1 and apart.stdout.count(", behind the ridge\n") == 2
+    expect apart.stdout.contains("\n3 of 5 teams settled")
+
+    together = run_command("--cut-off 2 --reconnect 500")
+    expect together.exit_code == 0 and together.stdout.contains("\n5 of 5 teams settled")
+  })
+}
+
 test "an empty roster has nothing to settle" with scenarios {
   with_tool(() => {
     outcome = run_command("--teams 0 --standby 0 --absent 0")
@@ -68,6 +79,11 @@ test "a wrong option is refused, with exit code 2" with scenarios {
   with_tool(() => {
     expect run_command("--loss 101")
       == CommandResult { exit_code: 2, stderr: "callsigns: --loss must be 0 to 100 (see --help)\n" }
+    expect run_command("--teams 2 --cut-off 3") == CommandResult {
+      exit_code: 2,
+      stderr: "callsigns: --cut-off is above --teams (see --help)\n",
+    }
+
     expect run_command("--teams -1").exit_code == 2
     expect run_command("--leader 1").exit_code == 2
   })

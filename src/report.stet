@@ -34,7 +34,8 @@ fn count_with_role(simulation: Simulation, role: Role) -> Int {
 
 fn history(simulation: Simulation, seat: Seat) -> Text {
   width = "{simulation.now}".size
-  var lines = "Team {name(simulation, seat)}\n"
+  note = if simulation.devices[seat].member.is_cut_off { ", behind the ridge" } else { "" }
+  var lines = "Team {name(simulation, seat)}{note}\n"
   for entry in simulation.devices[seat].history {
     tick = "{entry.tick}".pad_start(width)
     lines.add("  tick {tick}  {describe(simulation, entry.event)}\n")

@@ -4,7 +4,7 @@ import ./settings { Settings }
 
 pub type Role = team | standby | absent
 
-pub data Member { id: u64, role: Role }
+pub data Member { id: u64, role: Role, is_cut_off: Bool = false }
 
 // The members have different identifiers and are sorted by them, so a member's index is its seat.
 pub fn draw(settings: Settings, edit rng: random.Rng) -> List<Member> {
@@ -17,12 +17,21 @@ pub fn draw(settings: Settings, edit rng: random.Rng) -> List<Member> {
   while ids.size < roles.size { ids.add(rng.next()) }
   sorted_ids = ids.keys().sorted()
 
-  List.filled_by(roles.size, seat => Member { id: sorted_ids[seat], role: roles[seat] })
+  var members =
+    List.filled_by(roles.size, seat => Member { id: sorted_ids[seat], role: roles[seat] })
+  var team_seats = List<Size>()
+  for seat, role in roles {
+    if role is :team { team_seats.push(seat) }
+  }
+
+  for seat in rng.sample(team_seats, settings.cut_off) { members[seat].is_cut_off = true }
+  members
 }
 
 test "a roster has the roles that were asked for, in order of identifier" (seed: Int) {
   var rng = random.new(seed)
-  members = draw(Settings { teams: 4, standby: 3, absent: 2 }, edit rng)
+  members = draw(Settings { teams: 4, standby: 3, absent: 2, cut_off: 3 }, edit rng)
   expect Role.all.map(role => members.count(member => member.role == role)) == [4, 3, 2]
+  expect members.filter(member => member.is_cut_off).map(member => member.role) == [:team; 3]
   for seat in 1..members.size { expect members[seat - 1].id < members[seat].id }
 }

@@ -12,8 +12,10 @@ pub data Settings {
   loss: Percent = 20,       // percent of messages that are lost
   repeats: Percent = 5,     // percent of messages that are heard twice
   restarts: Size = 3,       // times that a radio loses its memory and is off for a while
+  cut_off: Size = 0,        // teams that are behind a ridge, and hear only each other
+  reconnect: Size? = none,  // the tick from which those teams are in range of the rest
   patience: Size = 10_000,  // ticks to watch waiting teams for, once nothing else is planned
   seed: Int = 1,            // the same seed and options give the same run
-}
+} where cut_off <= teams, "--cut-off is above --teams"
 
 pub Settings is cli.Cli

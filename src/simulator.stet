@@ -43,7 +43,8 @@ fn Device.is_on(self, now: Tick) -> Bool {
 
 data Restart { tick: Tick, seat: Seat, downtime: Int }
 
-// What became of the messages that landed. Those that are `missed` reached a radio that was off.
+// What became of the messages that landed. Those that are `missed` were for a radio that was off or
+// out of range.
 pub data Traffic { heard: Int = 0, repeated: Int = 0, lost: Int = 0, missed: Int = 0 }
 
 pub type Simulation {
@@ -101,7 +102,7 @@ fn plan_restarts(devices: [Device], settings: Settings, edit rng: random.Rng) ->
 fn Simulation.last_planned_tick(self) -> Tick {
   arrivals = @devices.map(device => device.arrives_at)
   recoveries = @planned_restarts.map(restart => restart.tick + restart.downtime)
-  (arrivals + recoveries).max() else 0
+  max((arrivals + recoveries).max() else 0, @settings.reconnect else 0)
 }
 
 pub fn Simulation.has_waiting_team(self) -> Bool { @fleet.radios.any(radio => radio.is_waiting()) }
@@ -144,7 +145,7 @@ fn Simulation.run_team(edit self, seat: Seat) {
 fn Simulation.land(edit self, index: Size) {
   if @happens(@settings.loss) {
     @traffic.lost += 1
-  } else if not @devices[@fleet.air[index].to].is_on(@now) {
+  } else if not @can_reach(@fleet.air[index].from, @fleet.air[index].to) {
     @traffic.missed += 1
   } else {
     @deliver(index)
@@ -157,6 +158,12 @@ fn Simulation.land(edit self, index: Size) {
   }
 
   @fleet.discard(index)
+}
+
+fn Simulation.can_reach(self, from: Seat, to: Seat) -> Bool {
+  is_reconnected = @settings.reconnect is some(tick) and @now >= tick
+  is_on_same_side = @devices[from].member.is_cut_off == @devices[to].member.is_cut_off
+  @devices[to].is_on(@now) and (is_on_same_side or is_reconnected)
 }
 
 fn Simulation.happens(edit self, chance: Percent) -> Bool { @rng.below(100) < chance }

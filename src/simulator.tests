@@ -97,6 +97,26 @@ test "every restart happens, before or after settling, and a radio is silent whi
   expect restarts == 20 and simulation.numbers().size == 5
 }
 
+test "only the side of the ridge with a majority settles, and in an even split neither does" (
+  cut_off: Few,
+  seed: Int,
+) {
+  simulation = run(Settings { teams: 6, standby: 0, absent: 0, cut_off, patience: 1000, seed })
+  for seat, device in simulation.devices {
+    side_size = if device.member.is_cut_off { cut_off } else { 6 - cut_off }
+    expect simulation.fleet.radios[seat].is_waiting() == (side_size <= 3)
+  }
+}
+
+test "teams that were cut off get their own numbers once they're back in range" (
+  cut_off: Few,
+  seed: Int,
+) {
+  simulation = run(Settings { teams: 6, standby: 0, absent: 0, cut_off, reconnect: 300, seed })
+  expect Set.of(simulation.numbers()).size == 6
+  for seat in 0..6 { simulation.check_history(seat) }
+}
+
 test "a seed decides the whole run" {
   expect run(Settings { seed: 7 }).devices == run(Settings { seed: 7 }).devices
   expect run(Settings { seed: 7 }).devices != run(Settings { seed: 8 }).devices

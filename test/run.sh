@@ -18,6 +18,7 @@ check_numbers() {
 
 for seed in $(seq 1 100); do
   check_numbers 7 --standby 2 --absent 6 --loss 50 --restarts 20 --seed "$seed"
+  check_numbers 7 --cut-off 3 --reconnect 150 --restarts 10 --seed "$seed"
 done
 check_numbers 300 --standby 20 --absent 80 --spread 0 --restarts 300
 
