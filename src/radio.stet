@@ -10,7 +10,7 @@ pub type Kind = post | reply
 
 // A post carries the whole board too. Otherwise two contenders that hear from different majorities
 // might never agree on their ranks.
-pub data Message { from: Seat, to: Seat, kind: Kind, board: Board }
+pub data Message { from: Seat, to: Seat, kind: Kind, board: Frozen<Board> }
 
 // The board has to be on disk before anything is sent, since other teams rely on what they're told.
 pub data Actions { save: Board? = none, send: List<Message> = [] }
@@ -61,8 +61,8 @@ pub fn Radio.join(edit self) -> Actions {
 }
 
 pub fn Radio.receive(edit self, message: Message) -> Actions {
-  var has_changed = @board.merge(message.board, @seat), send = List<Message>()
-  if @is_waiting() and @is_shown_on(message.board) {
+  var has_changed = @board.merge(message.board.value, @seat), send = List<Message>()
+  if @is_waiting() and @is_shown_on(message.board.value) {
     @witnesses[message.from] = true
     if @has_majority() {
       @conclude()
@@ -71,7 +71,10 @@ pub fn Radio.receive(edit self, message: Message) -> Actions {
     }
   }
 
-  if message.kind is :post { send.push(@message_to(message.from, :reply)) }
+  if message.kind is :post {
+    send.push(Message { from: @seat, to: message.from, kind: :reply, board: Frozen.of(@board) })
+  }
+
   Actions { save: if has_changed { @board } else { none }, send }
 }
 
@@ -80,15 +83,14 @@ pub fn Radio.posts(self) -> List<Message> {
   var posts = List<Message>()
   if not @is_waiting() { return posts }
 
+  board = Frozen.of(@board)  // The posts share one copy.
   for seat, is_witness in @witnesses {
-    if not is_witness { posts.push(@message_to(seat, :post)) }
+    if not is_witness {
+      posts.push(Message { from: @seat, to: seat, kind: :post, board })
+    }
   }
 
   posts
-}
-
-fn Radio.message_to(self, to: Seat, kind: Kind) -> Message {
-  Message { from: @seat, to, kind, board: @board }
 }
 
 // A late reply to an earlier attempt doesn't count, even if that one was for the same number.
