@@ -21,10 +21,55 @@ pub type Radio {
   // The radios that have shown this one's current suggestion on their boards. A restart loses this.
   pub readonly witnesses: List<Bool>,
 }
+  claim @seat < @witnesses.size == @board.slots.size
+
+pub spec fn Radio.attempt(self) -> Int { @board.attempt_of(@seat) }
+pub spec fn Radio.number(self) -> Int { @board.number_of(@seat) }
+pub spec fn Radio.is_settled(self) -> Bool { @board.slots[@seat] is some(own) and own.is_settled }
+
+pub spec fn is_majority(seats: [Bool]) -> Bool { 2 * seats.count(is_in => is_in) > seats.size }
+
+// All that one step may do to a radio, whether or not it heard a message.
+pub spec fn Radio.is_step_from(self, earlier: Radio, heard: Message?) -> Bool {
+  source = if heard is some(message) { message.board.value } else { earlier.board }
+
+  @seat == earlier.seat
+    and @board.is_merge_of(earlier.board, source, @seat)
+    and @is_suggestion_from(earlier)
+    and every seat, is_witness in @witnesses {
+      if is_witness and seat != @seat {
+        is_shown =
+          heard is some(message) and message.from == seat and source.attempt_of(@seat) == @attempt()
+        @attempt() == earlier.attempt() and (earlier.witnesses[seat] or is_shown)
+      }
+    }
+}
+
+// A settled suggestion stays, a new number takes a new attempt, and settling takes a majority and
+// no clash.
+pub spec fn Radio.is_suggestion_from(self, earlier: Radio) -> Bool {
+  if earlier.is_settled() {
+    return @board.slots[@seat] == earlier.board.slots[earlier.seat]
+  }
+
+  is_kept = @attempt() == earlier.attempt() and @number() == earlier.number()
+  is_new = @attempt() > earlier.attempt() and @number() <= 2 * @board.count_of_others(@seat) + 1
+  may_settle = is_majority(@witnesses) and not @board.has_rival(@seat, @number())
+  (is_kept or is_new) and (may_settle or not @is_settled())
+}
+
+// A radio sends only its own board as it is now, under its own name, to a seat on the roster.
+pub spec fn Radio.may_send(self, messages: [Message]) -> Bool {
+  every message in messages {
+    message.from == @seat and message.to < @witnesses.size and message.board.value == @board
+  }
+}
 
 // Starts a radio from the board that it last saved, which is blank the first time.
 pub fn Radio.new(seat: Seat, take saved: Board) -> Radio {
   require seat < saved.slots.size
+  claim result.seat == seat and result.board == old saved
+  claim every other, is_witness in result.witnesses { is_witness == (other == seat) }
 
   Radio { seat, witnesses: only(seat, saved.slots.size), board: saved }
 }
@@ -53,6 +98,10 @@ fn Radio.has_majority(self) -> Bool { @witness_count() >= majority_of(@witnesses
 
 // Asks for a call number. A radio that has asked already carries on as it was.
 pub fn Radio.join(edit self) -> Actions {
+  claim @is_step_from(old self, none) and @suggestion() is not none
+  claim (result.save else old @board) == @board
+  claim @may_send(result.send)
+
   if @suggestion() is not none { return Actions {} }
 
   @suggest(1)
@@ -61,6 +110,16 @@ pub fn Radio.join(edit self) -> Actions {
 }
 
 pub fn Radio.receive(edit self, message: Message) -> Actions {
+  require message.from < @witnesses.size, message.board.slots.size == @witnesses.size
+  claim @is_step_from(old self, message)
+  claim (result.save else old @board) == @board
+  claim @may_send(result.send)
+
+  // A team keeps its suggestion until a majority have answered, and it never joins by itself.
+  claim if @suggestion() != (old self).suggestion() {
+    (old self).is_waiting() and is_majority((old @witnesses).with_item_at(message.from, true))
+  }
+
   var has_changed = @board.merge(message.board.value, @seat), send = List<Message>()
   if @is_waiting() and @is_shown_on(message.board.value) {
     @witnesses[message.from] = true
@@ -80,6 +139,15 @@ pub fn Radio.receive(edit self, message: Message) -> Actions {
 
 // The posts that a waiting team still needs answers to. Send them again every so often.
 pub fn Radio.posts(self) -> List<Message> {
+  claim @may_send(result)
+
+  // A waiting team never gives up on a radio that hasn't answered.
+  claim every seat, is_witness in @witnesses {
+    if @is_waiting() and not is_witness {
+      any post in result { post.to == seat and post.kind is :post }
+    }
+  }
+
   var posts = List<Message>()
   if not @is_waiting() { return posts }
 
