@@ -8,6 +8,24 @@ pub type Fleet {
   pub readonly air: List<Message> = [],
   disks: List<Board>,
 }
+  claim is_well_formed(@radios, @air)
+  claim @disks.size == @radios.size and every seat, radio in @radios { @disks[seat] == radio.board }
+
+  // A team that has settled keeps its number.
+  claim every method {
+    @radios.size == (old @radios).size and every seat, earlier in old @radios {
+      if earlier.settled_number() is some(number) { @radios[seat].settled_number() == number }
+    }
+  }
+
+spec fn is_well_formed(radios: [Radio], air: [Message]) -> Bool {
+  (every seat, radio in radios { radio.seat == seat and radio.board.slots.size == radios.size })
+    and every message in air {
+      message.from < radios.size
+        and message.to < radios.size
+        and message.board.slots.size == radios.size
+    }
+}
 
 pub fn Fleet.new(roster_size: Size) -> Fleet {
   blank = Board.blank(roster_size)
