@@ -2,14 +2,24 @@
 // chooses what happens next, so any message can be late, out of order, repeated or lost.
 import ./board { Board, Seat }
 import ./radio { Actions, Message, Radio }
+import ./safety
 
 pub type Fleet {
   pub readonly radios: List<Radio>,
   pub readonly air: List<Message> = [],
   disks: List<Board>,
 }
-  claim is_well_formed(@radios, @air)
+  claim safety.is_well_formed(@radios, @air)
+  claim safety.are_boards_faithful(@radios, @air)
+  claim safety.are_numbers_small(@radios)
   claim @disks.size == @radios.size and every seat, radio in @radios { @disks[seat] == radio.board }
+
+  // Every number, even one that's only suggested, is below twice the count of teams so far.
+  claim every radio in @radios {
+    if radio.suggestion() is some(own) {
+      own.number < 2 * @radios.count(each => each.suggestion() is not none)
+    }
+  }
 
   // A team that has settled keeps its number.
   claim every method {
@@ -17,15 +27,6 @@ pub type Fleet {
       if earlier.settled_number() is some(number) { @radios[seat].settled_number() == number }
     }
   }
-
-spec fn is_well_formed(radios: [Radio], air: [Message]) -> Bool {
-  (every seat, radio in radios { radio.seat == seat and radio.board.slots.size == radios.size })
-    and every message in air {
-      message.from < radios.size
-        and message.to < radios.size
-        and message.board.slots.size == radios.size
-    }
-}
 
 pub fn Fleet.new(roster_size: Size) -> Fleet {
   blank = Board.blank(roster_size)
@@ -40,6 +41,8 @@ pub fn Fleet.team_count(self) -> Size { @radios.count(radio => radio.suggestion(
 
 pub fn Fleet.join(edit self, seat: Seat) {
   actions = @radios[seat].join()
+  proof safety.step_keeps_boards_faithful(old @radios, @radios, old @air, seat, none)
+  proof safety.step_keeps_numbers_small(old @radios, @radios, old @air, seat, none)
   carry_out(actions, edit @disks[seat], edit @air)
 }
 
@@ -49,6 +52,8 @@ pub fn Fleet.repost(edit self, seat: Seat) { @air.append(@radios[seat].posts()) 
 pub fn Fleet.deliver(edit self, index: Size) {
   seat = @air[index].to
   actions = @radios[seat].receive(@air[index])
+  proof safety.step_keeps_boards_faithful(old @radios, @radios, old @air, seat, @air[index])
+  proof safety.step_keeps_numbers_small(old @radios, @radios, old @air, seat, @air[index])
   carry_out(actions, edit @disks[seat], edit @air)
 }
 
@@ -57,7 +62,11 @@ pub fn Fleet.discard(edit self, index: Size) { _ = @air.swap_remove(index) }
 
 // A crash in the middle of a step needs no call of its own. Before the save, it's the same as
 // losing the message that came in. After it, it's the same as losing those that went out.
-pub fn Fleet.restart(edit self, seat: Seat) { @radios[seat] = Radio(seat, @disks[seat]) }
+pub fn Fleet.restart(edit self, seat: Seat) {
+  @radios[seat] = Radio(seat, @disks[seat])
+  proof safety.step_keeps_boards_faithful(old @radios, @radios, old @air, seat, none)
+  proof safety.step_keeps_numbers_small(old @radios, @radios, old @air, seat, none)
+}
 
 fn carry_out(take actions: Actions, edit disk: Board, edit air: List<Message>) {
   Actions { save, send } = take actions
