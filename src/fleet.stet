@@ -8,11 +8,19 @@ pub type Fleet {
   pub readonly radios: List<Radio>,
   pub readonly air: List<Message> = [],
   disks: List<Board>,
+  witnesses: ProofOnly<List<List<Bool>>>,  // See safety.witnesses_after.
 }
-  claim safety.is_well_formed(@radios, @air)
-  claim safety.are_boards_faithful(@radios, @air)
-  claim safety.are_numbers_small(@radios)
+  claim safety.is_safe(@radios, @air, @witnesses)
   claim @disks.size == @radios.size and every seat, radio in @radios { @disks[seat] == radio.board }
+
+  // No two teams have settled on the same number.
+  claim every seat, radio in @radios {
+    every other_seat, other in @radios {
+      if seat != other_seat and radio.settled_number() is some(number) {
+        other.settled_number() != number
+      }
+    }
+  }
 
   // Every number, even one that's only suggested, is below twice the count of teams so far.
   claim every radio in @radios {
@@ -30,10 +38,9 @@ pub type Fleet {
 
 pub fn Fleet.new(roster_size: Size) -> Fleet {
   blank = Board.blank(roster_size)
-  Fleet {
-    radios: List.filled_by(roster_size, seat => Radio(seat, blank)),
-    disks: List.filled(roster_size, blank),
-  }
+  radios = List.filled_by(roster_size, seat => Radio(seat, blank))
+  spec witnesses = radios.map(radio => radio.witnesses)
+  Fleet { radios, disks: List.filled(roster_size, blank), witnesses: proof_only(witnesses) }
 }
 
 // The count of teams that have taken part.
@@ -41,31 +48,42 @@ pub fn Fleet.team_count(self) -> Size { @radios.count(radio => radio.suggestion(
 
 pub fn Fleet.join(edit self, seat: Seat) {
   actions = @radios[seat].join()
-  proof safety.step_keeps_boards_faithful(old @radios, @radios, old @air, seat, none)
-  proof safety.step_keeps_numbers_small(old @radios, @radios, old @air, seat, none)
+  proof safety.step_is_safe(old @radios, @radios, @air, @witnesses, seat, none)
+  @witnesses = proof_only(safety.witnesses_after(@witnesses, (old @radios)[seat], @radios[seat]))
+  proof safety.settled_teams_differ(@radios, @witnesses)
+  proof safety.sending_is_safe(@radios, @air, @witnesses, seat, actions.send)
   carry_out(actions, edit @disks[seat], edit @air)
 }
 
-pub fn Fleet.repost(edit self, seat: Seat) { @air.append(@radios[seat].posts()) }
+pub fn Fleet.repost(edit self, seat: Seat) {
+  posts = @radios[seat].posts()
+  proof safety.sending_is_safe(@radios, @air, @witnesses, seat, posts)
+  @air.append(posts)
+}
 
 // The message stays in the air at the same index, and can be delivered again until it's discarded.
 pub fn Fleet.deliver(edit self, index: Size) {
   seat = @air[index].to
   actions = @radios[seat].receive(@air[index])
-  proof safety.step_keeps_boards_faithful(old @radios, @radios, old @air, seat, @air[index])
-  proof safety.step_keeps_numbers_small(old @radios, @radios, old @air, seat, @air[index])
+  proof safety.step_is_safe(old @radios, @radios, @air, @witnesses, seat, @air[index])
+  @witnesses = proof_only(safety.witnesses_after(@witnesses, (old @radios)[seat], @radios[seat]))
+  proof safety.settled_teams_differ(@radios, @witnesses)
+  proof safety.sending_is_safe(@radios, @air, @witnesses, seat, actions.send)
   carry_out(actions, edit @disks[seat], edit @air)
 }
 
 // The last message in the air takes this one's index.
-pub fn Fleet.discard(edit self, index: Size) { _ = @air.swap_remove(index) }
+pub fn Fleet.discard(edit self, index: Size) {
+  _ = @air.swap_remove(index)
+  proof safety.losing_is_safe(@radios, old @air, @witnesses, @air)
+}
 
 // A crash in the middle of a step needs no call of its own. Before the save, it's the same as
 // losing the message that came in. After it, it's the same as losing those that went out.
 pub fn Fleet.restart(edit self, seat: Seat) {
   @radios[seat] = Radio(seat, @disks[seat])
-  proof safety.step_keeps_boards_faithful(old @radios, @radios, old @air, seat, none)
-  proof safety.step_keeps_numbers_small(old @radios, @radios, old @air, seat, none)
+  proof safety.step_is_safe(old @radios, @radios, @air, @witnesses, seat, none)
+  @witnesses = proof_only(safety.witnesses_after(@witnesses, (old @radios)[seat], @radios[seat]))
 }
 
 fn carry_out(take actions: Actions, edit disk: Board, edit air: List<Message>) {

@@ -1,7 +1,7 @@
 // Why the fleet's rules hold. These are facts about all the radios and messages together, and
 // lemmas that each step preserves them. None of this runs.
 import ./board { Board }
-import ./radio { Message, Radio }
+import ./radio { Message, Radio, is_majority }
 
 pub spec fn is_well_formed(radios: [Radio], air: [Message]) -> Bool {
   (every seat, radio in radios { radio.seat == seat and radio.board.slots.size == radios.size })
@@ -87,4 +87,163 @@ proof fn board_shows_only_teams(radios: [Radio], owner: Int, end: Int) {
     <= count_of_teams(radios[..end])
 
   if end > 0 { board_shows_only_teams(radios, owner, end - 1) }
+}
+
+// Why no two teams settle on one number: their majorities share a witness. That radio's board only
+// grows, so the later of its two answers showed both suggestions, and whoever got it saw the clash.
+//
+// Below, `witnesses[team]` is that radio's list of witnesses. Once the team settles, it stays as it
+// was then, even if a restart makes the radio forget it.
+pub spec fn witnesses_after(witnesses: [List<Bool>], earlier: Radio, later: Radio) -> [List<Bool>] {
+  if earlier.is_settled() {
+    witnesses
+  } else {
+    witnesses.with_item_at(earlier.seat, later.witnesses)
+  }
+}
+
+spec fn is_behind(board: Board, other: Board) -> Bool {
+  every seat in 0..board.slots.size { board.attempt_of(seat) <= other.attempt_of(seat) }
+}
+
+// The boards that a radio has sent form a chain, which ends at the one that it has now.
+pub spec fn are_messages_ordered(radios: [Radio], air: [Message]) -> Bool {
+  every message in air {
+    is_behind(message.board.value, radios[message.from].board) and every other in air {
+      other.from != message.from
+        or is_behind(message.board.value, other.board.value)
+        or is_behind(other.board.value, message.board.value)
+    }
+  }
+}
+
+spec fn shows(board: Board, team: Radio) -> Bool { board.attempt_of(team.seat) == team.attempt() }
+
+spec fn are_rivals(team: Radio, other: Radio) -> Bool {
+  team.seat != other.seat and team.attempt() > 0 and team.number() == other.number()
+}
+
+spec fn has_noticed(team: Radio, rival: Radio) -> Bool {
+  not team.is_settled() and shows(team.board, rival)
+}
+
+// A settled team had a majority of witnesses, and each witness still shows the team's suggestion.
+pub spec fn are_witnesses_true(radios: [Radio], witnesses: [List<Bool>]) -> Bool {
+  witnesses.size == radios.size and every seat, team in radios {
+    witnesses[seat].size == radios.size
+      and (if team.is_settled() {
+        is_majority(witnesses[seat])
+      } else {
+        witnesses[seat] == team.witnesses
+      })
+      and every witness in 0..radios.size {
+        if witnesses[seat][witness] { shows(radios[witness].board, team) }
+      }
+  }
+}
+
+// If a team's witness has told a rival nothing of that team, it has told the team of that rival.
+pub spec fn are_rivals_warned(radios: [Radio], air: [Message], witnesses: [List<Bool>]) -> Bool {
+  every seat, team in radios {
+    every rival in radios {
+      every message in air {
+        if are_rivals(team, rival)
+            and witnesses[seat][message.from]
+            and shows(message.board.value, rival) {
+          shows(message.board.value, team) or has_noticed(team, rival)
+        }
+      }
+    }
+  }
+}
+
+// If two rivals share a witness, one of them has noticed the other.
+pub spec fn are_clashes_noticed(radios: [Radio], witnesses: [List<Bool>]) -> Bool {
+  every seat, team in radios {
+    every rival_seat, rival in radios {
+      every witness in 0..radios.size {
+        if are_rivals(team, rival) and witnesses[seat][witness] and witnesses[rival_seat][witness] {
+          has_noticed(team, rival) or has_noticed(rival, team)
+        }
+      }
+    }
+  }
+}
+
+pub spec fn is_safe(radios: [Radio], air: [Message], witnesses: [List<Bool>]) -> Bool {
+  is_well_formed(radios, air)
+    and are_boards_faithful(radios, air)
+    and are_numbers_small(radios)
+    and are_messages_ordered(radios, air)
+    and are_witnesses_true(radios, witnesses)
+    and are_rivals_warned(radios, air, witnesses)
+    and are_clashes_noticed(radios, witnesses)
+}
+
+pub proof fn step_is_safe(
+  earlier: [Radio],
+  later: [Radio],
+  air: [Message],
+  witnesses: [List<Bool>],
+  seat: Int,
+  heard: Message?,
+) {
+  require is_safe(earlier, air, witnesses), is_step(earlier, later, air, seat, heard)
+  claim is_safe(later, air, witnesses_after(witnesses, earlier[seat], later[seat]))
+
+  step_keeps_boards_faithful(earlier, later, air, seat, heard)
+  step_keeps_numbers_small(earlier, later, air, seat, heard)
+  spec next = witnesses_after(witnesses, earlier[seat], later[seat])
+  prove is_behind(earlier[seat].board, later[seat].board)
+  prove are_messages_ordered(later, air)
+  prove are_witnesses_true(later, next)
+  prove are_rivals_warned(later, air, next)
+  prove are_clashes_noticed(later, next)
+}
+
+pub proof fn sending_is_safe(
+  radios: [Radio],
+  air: [Message],
+  witnesses: [List<Bool>],
+  seat: Int,
+  sent: [Message],
+) {
+  require is_safe(radios, air, witnesses), 0 <= seat < radios.size, radios[seat].may_send(sent)
+  claim is_safe(radios, air + sent, witnesses)
+}
+
+pub proof fn losing_is_safe(
+  radios: [Radio],
+  air: [Message],
+  witnesses: [List<Bool>],
+  left: [Message],
+) {
+  require is_safe(radios, air, witnesses), every message in left { air.has(message) }
+  claim is_safe(radios, left, witnesses)
+}
+
+pub proof fn settled_teams_differ(radios: [Radio], witnesses: [List<Bool>]) {
+  require are_witnesses_true(radios, witnesses), are_clashes_noticed(radios, witnesses)
+  claim every team in radios {
+    every other in radios {
+      not (team.is_settled() and other.is_settled() and are_rivals(team, other))
+    }
+  }
+
+  prove every a in 0..radios.size {
+    every b in 0..radios.size {
+      not (radios[a].is_settled() and radios[b].is_settled() and are_rivals(radios[a], radios[b]))
+    }
+  } by {
+    lists_overlap(witnesses[a], witnesses[b])
+  }
+}
+
+proof fn lists_overlap(a: [Bool], b: [Bool]) {
+  require a.size == b.size
+  claim if a.count(is_in => is_in) + b.count(is_in => is_in) > a.size {
+    any seat in 0..a.size { a[seat] and b[seat] }
+  }
+
+  if a.size > 0 { lists_overlap(a[..a.size - 1], b[..b.size - 1]) }
 }
