@@ -29,6 +29,13 @@ pub type Fleet {
     }
   }
 
+  // A team hasn't settled unless its number has reached the disks of a majority of the roster.
+  claim every seat, radio in @radios {
+    if radio.settled_number() is some(number) {
+      2 * @disks.count(disk => disk.number_of(seat) == number) > @radios.size
+    }
+  }
+
   // A team that has settled keeps its number.
   claim every method {
     @radios.size == (old @radios).size and every seat, earlier in old @radios {
@@ -37,6 +44,9 @@ pub type Fleet {
   }
 
 pub fn Fleet.new(roster_size: Size) -> Fleet {
+  claim result.radios.size == roster_size and result.air.is_empty()
+  claim every radio in result.radios { radio.suggestion() is none }
+
   blank = Board.blank(roster_size)
   radios = List.filled_by(roster_size, seat => Radio(seat, blank))
   spec witnesses = radios.map(radio => radio.witnesses)
@@ -53,6 +63,7 @@ pub fn Fleet.join(edit self, seat: Seat) {
   proof safety.settled_teams_differ(@radios, @witnesses)
   proof safety.sending_is_safe(@radios, @air, @witnesses, seat, actions.send)
   carry_out(actions, edit @disks[seat], edit @air)
+  proof safety.majorities_have_saved(@radios, @air, @witnesses, @disks)
 }
 
 pub fn Fleet.repost(edit self, seat: Seat) {
@@ -70,6 +81,7 @@ pub fn Fleet.deliver(edit self, index: Size) {
   proof safety.settled_teams_differ(@radios, @witnesses)
   proof safety.sending_is_safe(@radios, @air, @witnesses, seat, actions.send)
   carry_out(actions, edit @disks[seat], edit @air)
+  proof safety.majorities_have_saved(@radios, @air, @witnesses, @disks)
 }
 
 // The last message in the air takes this one's index.

@@ -247,3 +247,33 @@ proof fn lists_overlap(a: [Bool], b: [Bool]) {
 
   if a.size > 0 { lists_overlap(a[..a.size - 1], b[..b.size - 1]) }
 }
+
+pub proof fn majorities_have_saved(
+  radios: [Radio],
+  air: [Message],
+  witnesses: [List<Bool>],
+  disks: [Board],
+) {
+  require is_safe(radios, air, witnesses)
+  require disks.size == radios.size, every seat, radio in radios { disks[seat] == radio.board }
+  claim every seat, team in radios {
+    if team.is_settled() {
+      2 * disks.count(disk => disk.number_of(seat) == team.number()) > disks.size
+    }
+  } by {
+    witnesses_have_saved(witnesses[seat], disks, seat, team.number())
+  }
+}
+
+proof fn witnesses_have_saved(witnesses: [Bool], disks: [Board], seat: Int, number: Int) {
+  require witnesses.size == disks.size
+  require every witness, disk in disks {
+    if witnesses[witness] { disk.number_of(seat) == number }
+  }
+
+  claim witnesses.count(is_in => is_in) <= disks.count(disk => disk.number_of(seat) == number)
+
+  if disks.size > 0 {
+    witnesses_have_saved(witnesses[..disks.size - 1], disks[..disks.size - 1], seat, number)
+  }
+}
