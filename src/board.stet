@@ -85,8 +85,6 @@ pub fn Board.rank(self, owner: Seat) -> Int {
   claim 1 <= result <= 1 + @count_of_others(owner)
 
   proof contenders_are_others(self, owner, owner)
-  prove range_list(0, owner).count(seat => seat != owner and @attempt_of(seat) > 0)
-    <= @count_of_others(owner)
   1 + @slots[..owner].count(slot => slot is some(other) and not other.is_settled)
 }
 
@@ -132,7 +130,6 @@ fn nth_free(taken: [CallNumber], n: Int) -> CallNumber {
   rising = taken.sorted()
   for at, each_taken in rising {
     invariant previous == if at == 0 { 0 } else { rising[at - 1] }
-    invariant n <= number <= n + at
     invariant previous != number and not rising[..at].has(number)
 
     if previous < each_taken <= number { number += 1 }

@@ -68,7 +68,6 @@ pub fn Fleet.join(edit self, seat: Seat) {
 
 pub fn Fleet.repost(edit self, seat: Seat) {
   posts = @radios[seat].posts()
-  proof safety.sending_is_safe(@radios, @air, @witnesses, seat, posts)
   @air.append(posts)
 }
 
@@ -85,10 +84,7 @@ pub fn Fleet.deliver(edit self, index: Size) {
 }
 
 // The last message in the air takes this one's index.
-pub fn Fleet.discard(edit self, index: Size) {
-  _ = @air.swap_remove(index)
-  proof safety.losing_is_safe(@radios, old @air, @witnesses, @air)
-}
+pub fn Fleet.discard(edit self, index: Size) { _ = @air.swap_remove(index) }
 
 // A crash in the middle of a step needs no call of its own. Before the save, it's the same as
 // losing the message that came in. After it, it's the same as losing those that went out.

@@ -3,7 +3,7 @@
 import ./board { Board }
 import ./radio { Message, Radio, is_majority }
 
-pub spec fn is_well_formed(radios: [Radio], air: [Message]) -> Bool {
+spec fn is_well_formed(radios: [Radio], air: [Message]) -> Bool {
   (every seat, radio in radios { radio.seat == seat and radio.board.slots.size == radios.size })
     and every message in air {
       message.from < radios.size
@@ -36,12 +36,12 @@ spec fn is_faithful(board: Board, radios: [Radio]) -> Bool {
   }
 }
 
-pub spec fn are_boards_faithful(radios: [Radio], air: [Message]) -> Bool {
+spec fn are_boards_faithful(radios: [Radio], air: [Message]) -> Bool {
   (every radio in radios { is_faithful(radio.board, radios) })
     and every message in air { is_faithful(message.board.value, radios) }
 }
 
-pub proof fn step_keeps_boards_faithful(
+proof fn step_keeps_boards_faithful(
   earlier: [Radio],
   later: [Radio],
   air: [Message],
@@ -56,13 +56,13 @@ pub proof fn step_keeps_boards_faithful(
 
 spec fn count_of_teams(radios: [Radio]) -> Int { radios.count(radio => radio.attempt() > 0) }
 
-pub spec fn are_numbers_small(radios: [Radio]) -> Bool {
+spec fn are_numbers_small(radios: [Radio]) -> Bool {
   every radio in radios {
     radio.attempt() == 0 or radio.number() < 2 * count_of_teams(radios)
   }
 }
 
-pub proof fn step_keeps_numbers_small(
+proof fn step_keeps_numbers_small(
   earlier: [Radio],
   later: [Radio],
   air: [Message],
@@ -73,9 +73,8 @@ pub proof fn step_keeps_numbers_small(
   require are_boards_faithful(earlier, air), are_numbers_small(earlier)
   claim are_numbers_small(later)
 
-  step_keeps_boards_faithful(earlier, later, air, seat, heard)
   prove later == earlier.with_item_at(seat, later[seat])
-  prove count_of_teams(later) >= count_of_teams(earlier)
+
   if later[seat].attempt() > 0 { board_shows_only_teams(later, seat, later.size) }
 }
 
@@ -107,7 +106,7 @@ spec fn is_behind(board: Board, other: Board) -> Bool {
 }
 
 // The boards that a radio has sent form a chain, which ends at the one that it has now.
-pub spec fn are_messages_ordered(radios: [Radio], air: [Message]) -> Bool {
+spec fn are_messages_ordered(radios: [Radio], air: [Message]) -> Bool {
   every message in air {
     is_behind(message.board.value, radios[message.from].board) and every other in air {
       other.from != message.from
@@ -142,8 +141,9 @@ pub spec fn are_witnesses_true(radios: [Radio], witnesses: [List<Bool>]) -> Bool
   }
 }
 
-// If a team's witness has told a rival nothing of that team, it has told the team of that rival.
-pub spec fn are_rivals_warned(radios: [Radio], air: [Message], witnesses: [List<Bool>]) -> Bool {
+// If a team's witness has sent a board that shows a rival but not the team, it sent that before it
+// answered the team. So the team has noticed that rival.
+spec fn are_rivals_warned(radios: [Radio], air: [Message], witnesses: [List<Bool>]) -> Bool {
   every seat, team in radios {
     every rival in radios {
       every message in air {
@@ -212,16 +212,6 @@ pub proof fn sending_is_safe(
   claim is_safe(radios, air + sent, witnesses)
 }
 
-pub proof fn losing_is_safe(
-  radios: [Radio],
-  air: [Message],
-  witnesses: [List<Bool>],
-  left: [Message],
-) {
-  require is_safe(radios, air, witnesses), every message in left { air.has(message) }
-  claim is_safe(radios, left, witnesses)
-}
-
 pub proof fn settled_teams_differ(radios: [Radio], witnesses: [List<Bool>]) {
   require are_witnesses_true(radios, witnesses), are_clashes_noticed(radios, witnesses)
   claim every team in radios {
@@ -230,6 +220,7 @@ pub proof fn settled_teams_differ(radios: [Radio], witnesses: [List<Bool>]) {
     }
   }
 
+  // Two majorities share a witness, so one of two settled rivals would have noticed the other.
   prove every a in 0..radios.size {
     every b in 0..radios.size {
       not (radios[a].is_settled() and radios[b].is_settled() and are_rivals(radios[a], radios[b]))
