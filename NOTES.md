@@ -16,3 +16,18 @@
 3. Every number is at least 1, and below twice the count of teams that have taken part so far.
 4. A team that can't reach a majority of the roster keeps waiting. It doesn't settle or give up.
 5. A team that can keep reaching a majority gets a number in the end.
+
+## Other rules
+- A majority is over half of the whole roster, including absent radios. A team counts itself.
+- A team's radio is off until it arrives. It goes on answering others after it settles.
+- The simulator makes up 64-bit identifiers from the seed.
+- A message takes 3 ticks on average, and may overtake others. One that lands while its receiver is
+  off or out of range is gone, and is counted as "out of reach".
+- A waiting team posts again every 12 ticks, to the radios that haven't answered this attempt.
+- A restart can hit any radio that has turned up, until 40 ticks after `--spread`, and leaves it off
+  for 1 to 20 ticks. A waiting team keeps its suggestion, and gathers its majority again. Restarts
+  of radios on standby aren't printed.
+- A run ends when every arrival, restart and reconnection has happened and no team is waiting, or
+  else `--patience` ticks after the last of those. That ends only the watching: no radio gives up.
+- Histories are printed in order of arrival, and then the call numbers in order, with waiting teams
+  last.
