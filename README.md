@@ -52,6 +52,7 @@ Messages: 44 heard (1 of them twice), 16 lost, 23 out of reach.
 It exits with 0 if every team settled, 1 if any is still waiting, 2 for a wrong option, and 3 if the
 report couldn't be written. Time and memory grow with the cube of the roster: 500 teams take about
 1 s and 260 MB, and 1,000 take 7 s and 2 GB, or 26 s and 8 GB if they all arrive at once.
+No limit is set, so a much larger roster runs out of memory.
 
 ## What's proved
 
