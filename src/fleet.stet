@@ -89,6 +89,11 @@ pub fn Fleet.discard(edit self, index: Size) { _ = @air.swap_remove(index) }
 // A crash in the middle of a step needs no call of its own. Before the save, it's the same as
 // losing the message that came in. After it, it's the same as losing those that went out.
 pub fn Fleet.restart(edit self, seat: Seat) {
+  // The radio keeps its board, and forgets who has answered it. Nothing else changes.
+  claim @radios[seat].board == (old @radios)[seat].board
+  claim every other, is_witness in @radios[seat].witnesses { is_witness == (other == seat) }
+  claim @radios == (old @radios).with_item_at(seat, @radios[seat]) and @air == old @air
+
   @radios[seat] = Radio(seat, @disks[seat])
   proof safety.step_is_safe(old @radios, @radios, @air, @witnesses, seat, none)
   @witnesses = proof_only(safety.witnesses_after(@witnesses, (old @radios)[seat], @radios[seat]))

@@ -1,5 +1,5 @@
 import random
-import ./board { CallNumber }
+import ./board { CallNumber, Suggestion }
 
 type RosterSize = Int where 1 <= it <= 6
 
@@ -103,4 +103,18 @@ test "a restart of every radio doesn't free a settled number" {
   fleet.join(2)
   fleet.finish_among([1, 2], edit rng)
   expect fleet.settled_numbers() == [1, none, 3]
+}
+
+test "a restart makes a waiting team forget who has answered, and ask them again" {
+  var fleet = Fleet(5), rng = random.new(1)
+  fleet.join(0)
+  fleet.finish_among([0, 1], edit rng)
+  expect fleet.radios[0].witnesses == [true, true, false, false, false]
+
+  fleet.restart(0)
+  expect fleet.radios[0].witnesses == [true, false, false, false, false]
+  expect fleet.radios[0].suggestion() == Suggestion { attempt: 1, number: 1 }
+
+  fleet.repost(0)
+  expect fleet.air.map(post => post.to) == [1, 2, 3, 4]
 }

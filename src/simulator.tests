@@ -1,3 +1,5 @@
+import ./radio { Radio }
+
 type Few = Int where 0 <= it <= 5
 type Spread = Int where 0 <= it <= 150
 type Restarts = Int where 0 <= it <= 40
@@ -120,4 +122,65 @@ test "teams that were cut off get their own numbers once they're back in range" 
 test "a seed decides the whole run" {
   expect run(Settings { seed: 7 }).devices == run(Settings { seed: 7 }).devices
   expect run(Settings { seed: 7 }).devices != run(Settings { seed: 8 }).devices
+}
+
+// Goes through the ticks that `run` does, and passes on the simulation before and after each.
+fn watch_ticks(settings: Settings, check: fn(Simulation, Simulation)) {
+  finished = run(settings)
+  var simulation = Simulation(settings)
+  for tick in 0..=finished.now {
+    simulation.now = tick
+    earlier = copy simulation
+    simulation.run_tick()
+    check(earlier, simulation)
+  }
+
+  expect simulation.devices == finished.devices and simulation.traffic == finished.traffic
+}
+
+// This goes by the plan, and not by what the simulator has noted of it.
+fn is_off(plan: Simulation, seat: Seat, tick: Tick) -> Bool {
+  plan.devices[seat].member.role is :absent
+    or tick < plan.devices[seat].arrives_at
+    or plan.planned_restarts.any(restart => {
+      restart.seat == seat and restart.tick <= tick < restart.tick + restart.downtime
+    })
+}
+
+test "a restart wipes a radio's memory, and one that's off neither hears nor sends" (
+  teams: Few,
+  standby: Few,
+  absent: Few,
+  restarts: Restarts,
+  seed: Int,
+) {
+  settings = Settings { teams, standby, absent, restarts, patience: 30, seed }
+  plan = Simulation(settings)
+  watch_ticks(settings, (earlier, later) => {
+    for seat, radio in earlier.fleet.radios {
+      if not is_off(plan, seat, later.now) { continue }
+
+      is_restarting =
+        plan.planned_restarts.any(restart => restart.seat == seat and restart.tick == later.now)
+      expect later.fleet.radios[seat]
+        == if is_restarting { Radio(seat, radio.board) } else { radio }
+      expect later.fleet.air.all(message => message.from != seat or earlier.fleet.air.has(message))
+    }
+  })
+}
+
+test "restarts hit teams and radios on standby, from arrival to 40 ticks after the spread" {
+  plan = Simulation(Settings { teams: 2, standby: 2, absent: 2, spread: 10, restarts: 4000 })
+  expect plan.planned_restarts.size == 4000
+  for seat, device in plan.devices {
+    restarts = plan.planned_restarts.filter(restart => restart.seat == seat)
+    if device.member.role is :absent {
+      expect restarts.is_empty()
+    } else {
+      ticks = restarts.map(restart => restart.tick)
+      downtimes = restarts.map(restart => restart.downtime)
+      expect ticks.min() == device.arrives_at + 1 and ticks.max() == 50
+      expect downtimes.min() == 1 and downtimes.max() == 20
+    }
+  }
 }
