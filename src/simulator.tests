@@ -184,3 +184,42 @@ test "restarts hit teams and radios on standby, from arrival to 40 ticks after t
     }
   }
 }
+
+// One team posts to 200 radios on standby, and all of those posts land at once.
+fn land_200_posts(loss: Percent, repeats: Percent, seed: Int) -> Simulation {
+  var simulation =
+    Simulation(Settings { teams: 1, standby: 200, absent: 0, spread: 0, loss, repeats, seed })
+  simulation.run_tick()
+  expect simulation.fleet.air.size == 200
+  for index in reverse 0..200 { simulation.land(index) }
+  simulation
+}
+
+test "a post gets a reply for each time that it's counted as heard" {
+  simulation = land_200_posts(each(0, 30, 100), each(0, 30, 100), 1)
+  traffic = simulation.traffic
+  expect traffic.heard + traffic.lost == 200 and traffic.missed == 0
+  expect simulation.fleet.air.all(message => message.kind is :reply)
+  expect simulation.fleet.air.size == traffic.heard + traffic.repeated
+}
+
+test "messages are lost and repeated as often as was asked" {
+  expect land_200_posts(0, 0, 1).traffic == Traffic { heard: 200 }
+  expect land_200_posts(0, 100, 1).traffic == Traffic { heard: 200, repeated: 200 }
+  expect land_200_posts(100, 100, 1).traffic == Traffic { lost: 200 }
+
+  // Of 2,000 posts, 400 should be lost and 800 repeated. This allows three standard deviations.
+  samples = List.filled_by(10, seed => land_200_posts(20, 50, seed).traffic)
+  expect 346 <= samples.sum(traffic => traffic.lost) <= 454
+  expect 734 <= samples.sum(traffic => traffic.repeated) <= 866
+}
+
+test "a message takes 3 ticks on average, and some take much longer than others" {
+  // Only the 300 posts of tick 0 are sent before tick 12. A third of those in the air should land
+  // on each tick, which leaves 200, then 133, and 12 after eight.
+  settings = Settings { teams: 1, standby: 0, absent: 300, spread: 0, restarts: 0 }
+  var in_air = List<Int>()
+  watch_ticks(Settings { ..settings, patience: 8 }, (_, later) => in_air.push(later.fleet.air.size))
+  expect in_air[0] == 300
+  expect 176 <= in_air[1] <= 224 and 108 <= in_air[2] <= 159 and 2 <= in_air[8] <= 21
+}
