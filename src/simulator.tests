@@ -223,3 +223,57 @@ test "a message takes 3 ticks on average, and some take much longer than others"
   expect in_air[0] == 300
   expect 176 <= in_air[1] <= 224 and 108 <= in_air[2] <= 159 and 2 <= in_air[8] <= 21
 }
+
+test "until the reconnection, no radio learns anything from across the ridge" (
+  cut_off: Few,
+  standby: Few,
+  reconnect: Spread?,
+  seed: Int,
+) {
+  settings = Settings { standby, cut_off, reconnect, patience: 100, seed }
+  watch_ticks(settings, (_, later) => {
+    if reconnect is some(tick) and later.now >= tick { return }
+
+    sides = later.devices.map(device => device.member.is_cut_off)
+    for seat, radio in later.fleet.radios {
+      for other, side in sides {
+        if side != sides[seat] {
+          expect radio.board.slots[other] is none and not radio.witnesses[other]
+        }
+      }
+    }
+  })
+}
+
+test "a post crosses the ridge from the very tick of the reconnection, and not before" {
+  settings = Settings { teams: 4, cut_off: 2, standby: 1, absent: 0, spread: 0, reconnect: 100 }
+  var simulation = Simulation(Settings { ..settings, loss: 0, repeats: 0 })
+  simulation.run_tick()
+
+  // Each of the four teams posts to four radios. Two posts stay behind the ridge, and four in
+  // front.
+  (tick, heard) = each((1, 6), (50, 6), (99, 6), (100, 16), (101, 16))
+  simulation.now = tick
+  for index in reverse 0..16 { simulation.land(index) }
+  expect simulation.traffic == Traffic { heard, missed: 16 - heard }
+}
+
+test "on every tick, a radio can be reached exactly if it's on and no ridge is in the way" (
+  cut_off: Few,
+  reconnect: Spread?,
+  restarts: Restarts,
+  seed: Int,
+) {
+  settings = Settings { standby: 2, cut_off, reconnect, restarts, patience: 30, seed }
+  plan = Simulation(settings)
+  watch_ticks(settings, (_, later) => {
+    is_ridge_in_force = later.now < (reconnect else Int.max_value())
+    for to, receiver in plan.devices {
+      is_listening = not is_off(plan, to, later.now)
+      for from, sender in plan.devices {
+        is_blocked = is_ridge_in_force and sender.member.is_cut_off != receiver.member.is_cut_off
+        expect later.can_reach(from, to) == (is_listening and not is_blocked)
+      }
+    }
+  })
+}
