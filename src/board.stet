@@ -31,6 +31,25 @@ pub spec fn Board.count_of_others(self, owner: Int) -> Int {
   range_list(0, @slots.size).count(seat => seat != owner and @attempt_of(seat) > 0)
 }
 
+pub spec fn Board.is_contender(self, seat: Int) -> Bool {
+  0 <= seat < @slots.size and @slots[seat] is some(known) and not known.is_settled
+}
+
+// The owner's place among the contenders, in order of identifier and counting from 1.
+pub spec fn Board.place_of(self, owner: Int) -> Int {
+  1 + range_list(0, owner).count(seat => @is_contender(seat))
+}
+
+// How many of the numbers from 1 to `last` no other team has.
+pub spec fn Board.free_up_to(self, owner: Int, last: Int) -> Int {
+  range_list(1, last + 1).count(number => not @has_rival(owner, number))
+}
+
+// Whether this is the r-th free number, where r is the owner's place.
+pub spec fn Board.is_pick(self, owner: Int, number: Int) -> Bool {
+  not @has_rival(owner, number) and @free_up_to(owner, number) == @place_of(owner)
+}
+
 // Each slot but the owner's is from one of the two boards, and has the later attempt.
 pub spec fn Board.is_merge_of(self, earlier: Board, heard: Board, owner: Int) -> Bool {
   @slots.size == earlier.slots.size == heard.slots.size and every seat in 0..@slots.size {
@@ -82,6 +101,7 @@ pub fn Board.rivals(self, owner: Seat, number: CallNumber) -> List<Seat> {
 // lowest identifier has rank 1.
 pub fn Board.rank(self, owner: Seat) -> Int {
   require owner < @slots.size
+  claim result == @place_of(owner)
   claim 1 <= result <= 1 + @count_of_others(owner)
 
   proof contenders_are_others(self, owner, owner)
@@ -92,18 +112,47 @@ proof fn contenders_are_others(board: Board, owner: Int, end: Int) {
   require 0 <= end <= owner < board.slots.size
   claim board.slots[..end].count(slot => slot is some(other) and not other.is_settled)
     <= range_list(0, end).count(seat => seat != owner and board.attempt_of(seat) > 0)
+  claim board.slots[..end].count(slot => slot is some(other) and not other.is_settled)
+    == range_list(0, end).count(seat => board.is_contender(seat))
 
   if end > 0 { contenders_are_others(board, owner, end - 1) }
 }
 
-// The contender of rank r picks the r-th number that no other team has. So contenders who see the
-// same free numbers pick different ones.
+// The contender of rank r picks the r-th number that no other team has.
 pub fn Board.pick(self, owner: Seat) -> CallNumber {
   require owner < @slots.size
-  claim not @has_rival(owner, result)
+  claim @is_pick(owner, result)
   claim result <= 2 * @count_of_others(owner) + 1
 
   nth_free(@numbers_of_others(owner), @rank(owner))
+}
+
+// This is what ends a clash. If two contenders each have a rival on the same board, then they see
+// the same free numbers and have different ranks, so they pick different numbers.
+pub proof fn contenders_pick_apart(board: Board, first: Seat, second: Seat) {
+  require first < second < board.slots.size
+  require board.is_contender(first), board.has_rival(first, board.number_of(first))
+  require board.is_contender(second), board.has_rival(second, board.number_of(second))
+  claim board.pick(first) < board.pick(second) by {
+    prove board.place_of(first) < board.place_of(second)
+    if board.pick(second) <= board.pick(first) {
+      free_numbers_agree(board, first, second, board.pick(second), board.pick(first))
+    }
+  }
+}
+
+proof fn free_numbers_agree(board: Board, first: Int, second: Int, low: Int, high: Int) {
+  require 0 <= first < board.slots.size, board.has_rival(first, board.number_of(first))
+  require 0 <= second < board.slots.size, board.has_rival(second, board.number_of(second))
+  require 0 <= low <= high
+  claim board.free_up_to(second, low) <= board.free_up_to(first, high)
+
+  if low < high {
+    free_numbers_agree(board, first, second, low, high - 1)
+  } else if low > 0 {
+    prove board.has_rival(first, low) == board.has_rival(second, low)
+    free_numbers_agree(board, first, second, low - 1, high - 1)
+  }
 }
 
 fn Board.numbers_of_others(self, owner: Seat) -> List<CallNumber> {
@@ -111,6 +160,8 @@ fn Board.numbers_of_others(self, owner: Seat) -> List<CallNumber> {
   claim every seat, slot in @slots {
     if seat != owner and slot is some(other) { result.has(other.number) }
   }
+
+  claim every number in result { @has_rival(owner, number) }
 
   var numbers = List<CallNumber>()
   for seat, slot in @slots {
@@ -120,10 +171,14 @@ fn Board.numbers_of_others(self, owner: Seat) -> List<CallNumber> {
   numbers
 }
 
+spec fn count_of_free(taken: [CallNumber], last: Int) -> Int {
+  range_list(1, last + 1).count(number => not taken.any(other => other == number))
+}
+
 // Counts from 1. `taken` may be in any order, and may have repeats.
 fn nth_free(taken: [CallNumber], n: Int) -> CallNumber {
   require n >= 1
-  claim not taken.has(result)
+  claim not taken.has(result) and count_of_free(taken, result) == n
   claim result <= n + taken.size
 
   var number = n, previous = 0
@@ -131,10 +186,21 @@ fn nth_free(taken: [CallNumber], n: Int) -> CallNumber {
   for at, each_taken in rising {
     invariant previous == if at == 0 { 0 } else { rising[at - 1] }
     invariant previous != number and not rising[..at].has(number)
+    invariant count_of_free(rising[..at], number) == n
 
+    proof taking_one_more(rising[..at], rising[..at + 1], number)
     if previous < each_taken <= number { number += 1 }
     previous = each_taken
   }
 
   number
+}
+
+proof fn taking_one_more(fewer: [CallNumber], more: [CallNumber], last: Int) {
+  require last >= 0, more.size == fewer.size + 1, more[..fewer.size] == fewer
+  claim count_of_free(more, last)
+    == count_of_free(fewer, last)
+      - Int(more[fewer.size] <= last and not fewer.has(more[fewer.size]))
+
+  if last > 0 { taking_one_more(fewer, more, last - 1) }
 }

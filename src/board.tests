@@ -27,6 +27,13 @@ test "contenders who see the same clash pick different numbers" {
   expect [board.pick(0), board.pick(2), board.pick(3)] == [2, 3, 4]
 }
 
+test "each of a crowd that clashes on 1 has its own rank and pick" {
+  board = Board { slots: List.filled(40, trying(1)) }
+  for seat in 0..40 {
+    expect board.rank(seat) == seat + 1 and board.pick(seat) == seat + 2
+  }
+}
+
 test "a settled team keeps its number, but isn't ranked" {
   board = Board { slots: [settled(1), settled(3), trying(1), trying(1)] }
   expect [board.rank(2), board.rank(3)] == [1, 2]
