@@ -60,13 +60,30 @@ pub spec fn Board.is_merge_of(self, earlier: Board, heard: Board, owner: Int) ->
   }
 }
 
+// Whether this board has something later about that team than `known` has.
+pub spec fn Board.has_news(self, known: Board, seat: Int) -> Bool {
+  @attempt_of(seat) > known.attempt_of(seat)
+    or (@attempt_of(seat) == known.attempt_of(seat)
+      and known.is_contender(seat)
+      and not @is_contender(seat))
+}
+
+// Each slot but the owner's has the heard suggestion if that was news, and otherwise is as it was.
+pub spec fn Board.has_taken_news(self, earlier: Board, heard: Board, owner: Int) -> Bool {
+  @slots.size == earlier.slots.size == heard.slots.size and every seat, slot in @slots {
+    if seat != owner {
+      slot == if heard.has_news(earlier, seat) { heard.slots[seat] } else { earlier.slots[seat] }
+    }
+  }
+}
+
 pub fn Board.blank(roster_size: Size) -> Board { Board { slots: List.filled(roster_size, none) } }
 
 // Keeps the later suggestion in each slot, apart from the owner's, which only the owner writes.
 // Returns whether anything changed.
 pub fn Board.merge(edit self, heard: Board, owner: Seat) -> Bool {
   require owner < @slots.size, heard.slots.size == @slots.size
-  claim @is_merge_of(old self, heard, owner)
+  claim @is_merge_of(old self, heard, owner) and @has_taken_news(old self, heard, owner)
   claim @slots[owner] == (old @slots)[owner]
   claim if not result { self == old self }
 
@@ -125,6 +142,12 @@ pub fn Board.pick(self, owner: Seat) -> CallNumber {
   claim result <= 2 * @count_of_others(owner) + 1
 
   nth_free(@numbers_of_others(owner), @rank(owner))
+}
+
+pub proof fn pick_ignores_own_slot(earlier: Board, later: Board, owner: Int, number: Int) {
+  require 0 <= owner < earlier.slots.size == later.slots.size
+  require every seat, slot in later.slots { seat == owner or slot == earlier.slots[seat] }
+  claim later.is_pick(owner, number) == earlier.is_pick(owner, number)
 }
 
 // This is what ends a clash. If two contenders each have a rival on the same board, then they see

@@ -38,6 +38,42 @@ test "it prints each team's attempts and final number" with scenarios {
   })
 }
 
+test "it prints the example in README.md" with scenarios {
+  expected = """
+    Roster of 7: 3 teams, 3 on standby, 1 absent. A majority is 4.
+
+    Team DDFD-B48A-B9ED-4A21
+      tick 24  attempt 1: suggests 1
+      tick 40  clashes on 1 with EEBD-114B-D872-26D1, and ranks 2
+      tick 40  attempt 2: suggests 4
+      tick 57  settles on 4
+
+    Team 6195-4DCC-47B1-E89D
+      tick 27  attempt 1: suggests 1
+      tick 38  clashes on 1 with 2 teams, and ranks 1
+      tick 38  attempt 2: suggests 2
+      tick 48  restarts, off for 18 ticks, still suggesting 2
+      tick 91  settles on 2
+
+    Team EEBD-114B-D872-26D1
+      tick 36  attempt 1: suggests 1
+      tick 50  settles on 1
+      tick 52  restarts, off for 9 ticks, still settled on 1
+
+    Call numbers
+        1  EEBD-114B-D872-26D1
+        2  6195-4DCC-47B1-E89D
+        4  DDFD-B48A-B9ED-4A21
+
+    3 of 3 teams settled by tick 91. The highest number is 4, and the limit is 5.
+    Messages: 44 heard (1 of them twice), 16 lost, 23 out of reach.
+
+    """
+  with_tool(() => {
+    expect run_command("--teams 3 --restarts 6") == CommandResult { stdout: expected }
+  })
+}
+
 test "a restart is reported with the number that the team kept" with scenarios {
   with_tool(() => {
     alone = run_command("--teams 1 --standby 0 --absent 0 --restarts 2")

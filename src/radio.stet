@@ -21,7 +21,7 @@ pub type Radio {
   // The radios that have shown this one's current suggestion on their boards. A restart loses this.
   pub readonly witnesses: List<Bool>,
 }
-  claim @seat < @witnesses.size == @board.slots.size
+  claim @seat < @witnesses.size == @board.slots.size and @witnesses[@seat]
 
 pub spec fn Radio.attempt(self) -> Int { @board.attempt_of(@seat) }
 pub spec fn Radio.number(self) -> Int { @board.number_of(@seat) }
@@ -65,6 +65,39 @@ pub spec fn Radio.may_send(self, messages: [Message]) -> Bool {
   }
 }
 
+// What hearing a message has to do to a radio, where `is_step_from` only says what it may do. If
+// the sender has seen a waiting team's attempt, it becomes a witness, and a majority ends the
+// attempt.
+pub spec fn Radio.has_heard(self, earlier: Radio, message: Message) -> Bool {
+  heard = message.board.value
+  if @seat != earlier.seat or not @board.has_taken_news(earlier.board, heard, @seat) {
+    return false
+  }
+
+  is_kept = @suggestion() == earlier.suggestion()
+  if not earlier.is_waiting() or heard.attempt_of(@seat) != earlier.attempt() {
+    return is_kept and @witnesses == earlier.witnesses
+  }
+
+  if message.from >= earlier.witnesses.size { return false }
+  witnesses = earlier.witnesses.with_item_at(message.from, true)
+  if not is_majority(witnesses) {
+    is_kept and @witnesses == witnesses
+  } else if @board.has_rival(@seat, earlier.number()) {
+    @is_starting_attempt(earlier.attempt() + 1)
+  } else {
+    @is_settled() and @attempt() == earlier.attempt() and @number() == earlier.number()
+  }
+}
+
+// The team has picked by its rank, and nobody else has answered yet.
+pub spec fn Radio.is_starting_attempt(self, attempt: Int) -> Bool {
+  @is_waiting()
+    and @attempt() == attempt
+    and @board.is_pick(@seat, @number())
+    and every seat, is_witness in @witnesses { is_witness == (seat == @seat) }
+}
+
 // Starts a radio from the board that it last saved, which is blank the first time.
 pub fn Radio.new(seat: Seat, take saved: Board) -> Radio {
   require seat < saved.slots.size
@@ -102,6 +135,15 @@ pub fn Radio.join(edit self) -> Actions {
   claim (result.save else old @board) == @board
   claim @may_send(result.send)
 
+  // A team's first attempt begins at once. If it's alone on the roster, that ends at once too.
+  claim if (old self).suggestion() is not none {
+    self == old self
+  } else if @witnesses.size == 1 {
+    @is_settled()
+  } else {
+    @is_starting_attempt(1)
+  }
+
   if @suggestion() is not none { return Actions {} }
 
   @suggest(1)
@@ -111,13 +153,18 @@ pub fn Radio.join(edit self) -> Actions {
 
 pub fn Radio.receive(edit self, message: Message) -> Actions {
   require message.from < @witnesses.size, message.board.slots.size == @witnesses.size
-  claim @is_step_from(old self, message)
+  claim @is_step_from(old self, message) and @has_heard(old self, message)
   claim (result.save else old @board) == @board
   claim @may_send(result.send)
 
   // A team keeps its suggestion until a majority have answered, and it never joins by itself.
   claim if @suggestion() != (old self).suggestion() {
     (old self).is_waiting() and is_majority((old @witnesses).with_item_at(message.from, true))
+  }
+
+  // Every post gets a reply.
+  claim if message.kind is :post {
+    result.send.last() is some(reply) and reply.kind is :reply and reply.to == message.from
   }
 
   var has_changed = @board.merge(message.board.value, @seat), send = List<Message>()
@@ -178,5 +225,6 @@ fn Radio.conclude(edit self) {
 
 fn Radio.suggest(edit self, attempt: Int) {
   @board.slots[@seat] = Suggestion { attempt, number: @board.pick(@seat) }
+  proof board.pick_ignores_own_slot(old @board, @board, @seat, @number())
   @witnesses = only(@seat, @witnesses.size)
 }

@@ -277,3 +277,33 @@ test "on every tick, a radio can be reached exactly if it's on and no ridge is i
     }
   })
 }
+
+test "a clash is recorded with the rivals and the rank that the team's board gave" {
+  seed = each(0..10)
+  var simulation =
+    Simulation(Settings { teams: 12, standby: 0, absent: 0, spread: 0, loss: 0, repeats: 0, seed })
+  simulation.run_tick()
+
+  var rng = random.new(seed), highest_rank = 0
+  while not simulation.fleet.air.is_empty() {
+    index = rng.below(simulation.fleet.air.size)
+    seat = simulation.fleet.air[index].to
+    recorded = simulation.devices[seat].history.size
+    simulation.land(index)
+
+    entries = simulation.devices[seat].history[recorded..]
+    if entries.first()?.event is some(:clashed(number, rivals, rank)) {
+      var place = 1, holders = List<Seat>()
+      for other, slot in simulation.fleet.radios[seat].board.slots {
+        if other < seat and slot?.is_settled == false { place += 1 }
+        if other != seat and slot?.number == number { holders.push(other) }
+      }
+
+      expect rank == place and rivals == holders
+      highest_rank = max(highest_rank, rank)
+    }
+  }
+
+  // It needn't be 12, since a team ranks only those that it has heard of.
+  expect highest_rank >= 10
+}

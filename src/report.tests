@@ -1,0 +1,110 @@
+import ./board { Suggestion }
+import ./settings { Settings }
+import ./simulator { Entry }
+
+type Teams = Int where 1 <= it <= 30
+type Few = Int where 0 <= it <= 8
+
+// Identifiers have dashes in them, so they aren't read as numbers.
+fn numbers_in(line: Str) -> List<Int> {
+  line.replace("(", "")
+    .words()
+    .filter_map(word => word.trim_suffix(":").trim_suffix(",").trim_suffix(".").to_int())
+}
+
+fn numbers_of(entry: Entry) -> List<Int> {
+  match entry.event {
+    :suggested(Suggestion { attempt, number, .. }) => [entry.tick, attempt, number]
+    :clashed(number, [_], rank) => [entry.tick, number, rank]
+    :clashed(number, rivals, rank) => [entry.tick, number, rivals.size, rank]
+    :settled(number) => [entry.tick, number]
+    :restarted(downtime, kept) => [entry.tick, downtime, kept.number]
+  }
+}
+
+fn seat_named_in(simulation: Simulation, line: Str) -> Seat {
+  simulation.devices.find_where(device => line.contains(id_text(device.member.id)))
+    else panic("no team is named in: {line}")
+}
+
+fn check_histories(simulation: Simulation, sections: [Str]) {
+  seats = sections.map(section => seat_named_in(simulation, section.lines()[0]))
+  expect Set.of(seats).size == seats.size
+  expect seats.map(seat => simulation.devices[seat].arrives_at).is_sorted()
+
+  for at, section in sections {
+    device = simulation.devices[seats[at]]
+    lines = section.lines()
+    expect lines[0].ends_with(", behind the ridge") == device.member.is_cut_off
+    expect lines[1..].map(line => numbers_in(line))
+      == device.history.map(entry => numbers_of(entry))
+  }
+}
+
+// Each team has one line. Those that have settled come first, in order of number.
+fn check_call_numbers(simulation: Simulation, lines: [Str]) {
+  seats = lines.map(line => seat_named_in(simulation, line))
+  expect Set.of(seats).size == seats.size
+
+  var previous = 0
+  for at, line in lines {
+    radio = simulation.fleet.radios[seats[at]]
+    if radio.settled_number() is some(number) {
+      expect numbers_in(line) == [number] and previous < number
+      previous = number
+    } else {
+      expect numbers_in(line)
+        == [radio.witnesses.count(is_in => is_in), radio.witnesses.size / 2 + 1]
+      previous = Int.max_value()
+    }
+  }
+}
+
+// Reads every number back from the report.
+fn check_report(settings: Settings) {
+  Settings { teams, standby, absent, .. } = settings
+  simulation = simulator.run(settings)
+  report = text(simulation)
+  sections = report.split_text("\n\n").list()
+  expect sections.size == teams + 3
+
+  size = teams + standby + absent
+  expect numbers_in(sections[0]) == [size, teams, standby, absent, size / 2 + 1]
+  check_histories(simulation, sections[1..teams + 1])
+
+  table_lines = sections[teams + 1].lines()[1..]
+  expect table_lines.size == teams
+  check_call_numbers(simulation, table_lines)
+
+  numbers = simulation.fleet.radios.filter_map(radio => radio.settled_number())
+  traffic = simulation.traffic
+  var totals: List<Int> = [numbers.size, teams, simulation.now]
+  if numbers.max() is some(highest) { totals.extend([highest, 2 * teams - 1]) }
+  totals.extend([traffic.heard, traffic.repeated, traffic.lost, traffic.missed])
+  expect numbers_in(sections[teams + 2]) == totals
+}
+
+test "every number in the report is the simulation's" (
+  teams: Teams,
+  standby: Few,
+  absent: Few,
+  cut_off: Few,
+  restarts: Few,
+  seed: Int,
+) {
+  check_report(Settings {
+    teams,
+    standby,
+    absent,
+    cut_off: min(cut_off, teams),
+    restarts,
+    patience: 100,
+    seed,
+  })
+}
+
+test "a crowd's high ranks and call numbers are printed in full" {
+  settings = Settings { teams: 120, spread: 0 }
+  check_report(settings)
+  expect text(simulator.run(settings)).contains(", and ranks 120\n")
+}
