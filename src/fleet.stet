@@ -36,6 +36,11 @@ pub type Fleet {
     }
   }
 
+  // A team waits only while it's short of a majority.
+  claim every radio in @radios {
+    if radio.is_waiting() { 2 * radio.witness_count() <= @radios.size }
+  }
+
   // A team that has settled keeps its number.
   claim every method {
     @radios.size == (old @radios).size and every seat, earlier in old @radios {
@@ -57,6 +62,9 @@ pub fn Fleet.new(roster_size: Size) -> Fleet {
 pub fn Fleet.team_count(self) -> Size { @radios.count(radio => radio.suggestion() is not none) }
 
 pub fn Fleet.join(edit self, seat: Seat) {
+  claim @radios[seat].suggestion() is not none
+  claim @radios == (old @radios).with_item_at(seat, @radios[seat])
+
   actions = @radios[seat].join()
   proof safety.step_is_safe(old @radios, @radios, @air, @witnesses, seat, none)
   @witnesses = proof_only(safety.witnesses_after(@witnesses, (old @radios)[seat], @radios[seat]))
@@ -67,12 +75,29 @@ pub fn Fleet.join(edit self, seat: Seat) {
 }
 
 pub fn Fleet.repost(edit self, seat: Seat) {
+  claim @radios == old @radios and @air == old @air + @radios[seat].posts()
+
   posts = @radios[seat].posts()
   @air.append(posts)
 }
 
 // The message stays in the air at the same index, and can be delivered again until it's discarded.
 pub fn Fleet.deliver(edit self, index: Size) {
+  spec message = (old @air)[index]
+  spec receiver = (old @radios)[message.to]
+  claim @radios[message.to].has_heard(receiver, message)
+  claim @radios == (old @radios).with_item_at(message.to, @radios[message.to])
+
+  // A post gets a reply, with the receiver's board as it is afterward.
+  claim (old @air).is_prefix_of(@air)
+  claim if message.kind is :post {
+    @air.size > (old @air).size
+      and @air.last() is some(reply)
+      and reply.from == message.to
+      and reply.to == message.from
+      and reply.board.value == @radios[message.to].board
+  }
+
   seat = @air[index].to
   actions = @radios[seat].receive(@air[index])
   proof safety.step_is_safe(old @radios, @radios, @air, @witnesses, seat, @air[index])
@@ -84,7 +109,11 @@ pub fn Fleet.deliver(edit self, index: Size) {
 }
 
 // The last message in the air takes this one's index.
-pub fn Fleet.discard(edit self, index: Size) { _ = @air.swap_remove(index) }
+pub fn Fleet.discard(edit self, index: Size) {
+  claim @radios == old @radios and @air.size == (old @air).size - 1
+
+  _ = @air.swap_remove(index)
+}
 
 // A crash in the middle of a step needs no call of its own. Before the save, it's the same as
 // losing the message that came in. After it, it's the same as losing those that went out.
