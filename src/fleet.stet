@@ -85,7 +85,7 @@ pub fn Fleet.repost(edit self, seat: Seat) {
 pub fn Fleet.deliver(edit self, index: Size) {
   spec message = (old @air)[index]
   spec receiver = (old @radios)[message.to]
-  claim @radios[message.to].has_heard(receiver, message)
+  claim @radios[message.to].has_heard(receiver, message.from, message.board.value)
   claim @radios == (old @radios).with_item_at(message.to, @radios[message.to])
 
   // A post gets a reply, with the receiver's board as it is afterward.

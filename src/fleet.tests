@@ -1,5 +1,6 @@
 import random
 import ./board { CallNumber, Suggestion }
+import ./progress
 
 type RosterSize = Int where 1 <= it <= 6
 
@@ -117,4 +118,11 @@ test "a restart makes a waiting team forget who has answered, and ask them again
 
   fleet.repost(0)
   expect fleet.air.map(post => post.to) == [1, 2, 3, 4]
+}
+
+test "a team with a majority and no rival settles on its first attempt" {
+  var fleet = Fleet(5)
+  fleet.join(3)
+  progress.settle_without_rival(edit fleet, 3, [true, false, false, true, true])
+  expect fleet.radios[3].suggestion() == Suggestion { attempt: 1, number: 1, is_settled: true }
 }

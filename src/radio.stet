@@ -68,8 +68,7 @@ pub spec fn Radio.may_send(self, messages: [Message]) -> Bool {
 // What hearing a message has to do to a radio, where `is_step_from` only says what it may do. If
 // the sender has seen a waiting team's attempt, it becomes a witness, and a majority ends the
 // attempt.
-pub spec fn Radio.has_heard(self, earlier: Radio, message: Message) -> Bool {
-  heard = message.board.value
+pub spec fn Radio.has_heard(self, earlier: Radio, sender: Int, heard: Board) -> Bool {
   if @seat != earlier.seat or not @board.has_taken_news(earlier.board, heard, @seat) {
     return false
   }
@@ -79,8 +78,8 @@ pub spec fn Radio.has_heard(self, earlier: Radio, message: Message) -> Bool {
     return is_kept and @witnesses == earlier.witnesses
   }
 
-  if message.from >= earlier.witnesses.size { return false }
-  witnesses = earlier.witnesses.with_item_at(message.from, true)
+  if not (0 <= sender < earlier.witnesses.size) { return false }
+  witnesses = earlier.witnesses.with_item_at(sender, true)
   if not is_majority(witnesses) {
     is_kept and @witnesses == witnesses
   } else if @board.has_rival(@seat, earlier.number()) {
@@ -153,7 +152,8 @@ pub fn Radio.join(edit self) -> Actions {
 
 pub fn Radio.receive(edit self, message: Message) -> Actions {
   require message.from < @witnesses.size, message.board.slots.size == @witnesses.size
-  claim @is_step_from(old self, message) and @has_heard(old self, message)
+  claim @is_step_from(old self, message)
+  claim @has_heard(old self, message.from, message.board.value)
   claim (result.save else old @board) == @board
   claim @may_send(result.send)
 

@@ -28,7 +28,7 @@ pub spec fn is_step(
 }
 
 // A board may be out of date, but what it shows of a team's current attempt is right.
-spec fn is_faithful(board: Board, radios: [Radio]) -> Bool {
+pub spec fn is_faithful(board: Board, radios: [Radio]) -> Bool {
   every seat in 0..radios.size {
     board.attempt_of(seat) < radios[seat].attempt()
       or (board.attempt_of(seat) == radios[seat].attempt()
