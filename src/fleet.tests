@@ -85,6 +85,25 @@ test "after a long run of faults, any majority can finish without the rest" (
   expect majority.all(seat => fleet.radios[seat].settled_number() is not none)
 }
 
+test "after a long run of faults, each team in turn settles by four rounds with a majority" (
+  roster_size: RosterSize,
+  seed: u32,
+) {
+  var fleet = Fleet(roster_size), rng = random.new(seed)
+  for _ in 0..rng.below(200) { fleet.check_step(random_step(edit rng)) }
+
+  for team in 0..roster_size {
+    var in_range = List.filled_by(roster_size, seat => seat == team)
+    while 2 * in_range.count(is_in => is_in) <= roster_size {
+      in_range[rng.below(roster_size)] = true
+    }
+
+    fleet.join(team)
+    progress.settle(edit fleet, team, in_range)
+    expect fleet.radios[team].settled_number() is not none
+  }
+}
+
 test "half of the roster keeps waiting, and finishes when one more radio is in range" {
   var fleet = Fleet(6), rng = random.new(each(0..10))
   for seat in 0..3 { fleet.join(seat) }

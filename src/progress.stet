@@ -21,6 +21,17 @@ pub fn settle_without_rival(edit fleet: Fleet, team: Seat, in_range: [Bool]) {
   ask_around(edit fleet, team, in_range)
 }
 
+// Whatever its rivals suggest, a team that has a majority settles within four rounds.
+pub fn settle(edit fleet: Fleet, team: Seat, in_range: [Bool]) {
+  proved require can_reach_majority(fleet.radios, team, in_range)
+  claim fleet.radios[team].settled_number() is not none
+
+  ask_around(edit fleet, team, in_range)  // This ends the attempt that may have stale witnesses.
+  ask_around(edit fleet, team, in_range)  // Now the team knows all that those in range do.
+  ask_around(edit fleet, team, in_range)  // So it has a number that none of them will dispute.
+  ask_around(edit fleet, team, in_range)
+}
+
 spec fn can_reach_majority(radios: [Radio], team: Int, in_range: [Bool]) -> Bool {
   0 <= team < radios.size == in_range.size
     and radios[team].suggestion() is not none
@@ -28,41 +39,64 @@ spec fn can_reach_majority(radios: [Radio], team: Int, in_range: [Bool]) -> Bool
     and is_majority(in_range)
 }
 
-// The team exchanges messages once with each radio in range that hasn't answered its attempt.
+// One round: the team exchanges messages with each radio in range that hasn't answered its attempt.
 fn ask_around(edit fleet: Fleet, team: Seat, in_range: [Bool]) {
   proved require can_reach_majority(fleet.radios, team, in_range)
   spec earlier = old fleet.radios
-  claim can_reach_majority(fleet.radios, team, in_range)
+  claim is_round_up_to(in_range.size, earlier, fleet.radios, team, in_range)
   claim fleet.radios[team].is_settled() or fleet.radios[team].attempt() > earlier[team].attempt()
-  claim if is_unrivaled(earlier, team, in_range) {
-    fleet.radios[team].is_settled() and fleet.radios[team].number() == earlier[team].number()
-  }
 
   for peer, is_in_range in in_range {
-    invariant can_reach_majority(fleet.radios, team, in_range)
-    invariant fleet.radios[team].attempt() >= earlier[team].attempt()
-    invariant if fleet.radios[team].is_waiting()
-        and fleet.radios[team].attempt() == earlier[team].attempt() {
-      every asked in 0..peer {
-        if in_range[asked] { fleet.radios[team].witnesses[asked] }
-      }
-    }
-
-    invariant if is_unrivaled(earlier, team, in_range) {
-      is_unrivaled(fleet.radios, team, in_range)
-        and fleet.radios[team].attempt() == earlier[team].attempt()
-        and fleet.radios[team].number() == earlier[team].number()
-    }
+    invariant is_round_up_to(peer, earlier, fleet.radios, team, in_range)
 
     if is_in_range and fleet.radios[team].is_waiting() and not fleet.radios[team].witnesses[peer] {
       spec before = fleet.radios
       exchange(edit fleet, team, peer)
       proof reply_shows_attempt(before, fleet.radios, team, peer)
+      proof exchange_catches_up(before, fleet.radios, team, peer)
       proof exchange_makes_no_rival(before, fleet.radios, team, peer, in_range)
     }
   }
 
   proof count_covers(fleet.radios[team].witnesses, in_range)
+}
+
+// What a round has done once it's been through the seats below `end`.
+spec fn is_round_up_to(
+  end: Int,
+  earlier: [Radio],
+  later: [Radio],
+  team: Int,
+  in_range: [Bool],
+) -> Bool {
+  if not (0 <= end <= earlier.size == later.size) { return false }
+  if not can_reach_majority(later, team, in_range) { return false }
+
+  was = earlier[team]
+  now = later[team]
+  was_unrivaled = is_unrivaled(earlier, team, in_range)
+  if was_unrivaled and now.number() != was.number() { return false }
+  if now.is_settled() { return true }
+  if was.is_settled() or now.attempt() < was.attempt() { return false }
+
+  is_same_attempt = now.attempt() == was.attempt()
+  had_fresh_witnesses = is_caught_up_with_all(earlier, team, was.witnesses)
+  (if is_same_attempt {
+    every peer in 0..end {
+      if in_range[peer] { now.witnesses[peer] }
+    }
+  } else {
+    is_caught_up_with_all(later, team, now.witnesses)
+  })
+    and (if had_fresh_witnesses {
+      is_caught_up_with_all(later, team, now.witnesses)
+        and is_caught_up_with_all(later, team, in_range[..end])
+    })
+    and (if is_caught_up_with_all(earlier, team, in_range) {
+      is_caught_up_with_all(later, team, in_range)
+        and (is_same_attempt or is_unrivaled(later, team, in_range))
+    })
+    and (if was_unrivaled { is_same_attempt and is_unrivaled(later, team, in_range) })
 }
 
 proof fn count_covers(more: [Bool], fewer: [Bool]) {
@@ -93,8 +127,8 @@ spec fn is_exchange(earlier: [Radio], later: [Radio], team: Int, peer: Int) -> B
     and 0 <= peer < earlier.size
     and peer != team
     and earlier[team].is_waiting()
-    and are_in_step(earlier)
-    and are_in_step(later)
+    and are_faithful(earlier)
+    and are_faithful(later)
     and later[peer].has_heard(earlier[peer], team, earlier[team].board)
     and later[team].has_heard(earlier[team], peer, later[peer].board)
     and every other in 0..earlier.size {
@@ -102,7 +136,7 @@ spec fn is_exchange(earlier: [Radio], later: [Radio], team: Int, peer: Int) -> B
     }
 }
 
-spec fn are_in_step(radios: [Radio]) -> Bool {
+spec fn are_faithful(radios: [Radio]) -> Bool {
   every seat, radio in radios {
     radio.seat == seat
       and radio.board.slots.size == radios.size
@@ -146,4 +180,25 @@ proof fn exchange_makes_no_rival(
   }
 
   reply_shows_attempt(earlier, later, team, peer)
+}
+
+// The peer has no news for the team.
+spec fn is_caught_up(radios: [Radio], team: Int, peer: Int) -> Bool {
+  0 <= team < radios.size and 0 <= peer < radios.size and every seat in 0..radios.size {
+    seat == team or not radios[peer].board.has_news(radios[team].board, seat)
+  }
+}
+
+spec fn is_caught_up_with_all(radios: [Radio], team: Int, peers: [Bool]) -> Bool {
+  every peer, is_in in peers {
+    if is_in { is_caught_up(radios, team, peer) }
+  }
+}
+
+proof fn exchange_catches_up(earlier: [Radio], later: [Radio], team: Int, peer: Int) {
+  require is_exchange(earlier, later, team, peer)
+  claim is_caught_up(later, team, peer) and is_caught_up(later, team, team)
+  claim every other in 0..earlier.size {
+    if is_caught_up(earlier, team, other) { is_caught_up(later, team, other) }
+  }
 }
