@@ -62,6 +62,9 @@ pub fn Fleet.new(roster_size: Size) -> Fleet {
 pub fn Fleet.team_count(self) -> Size { @radios.count(radio => radio.suggestion() is not none) }
 
 pub fn Fleet.join(edit self, seat: Seat) {
+  require seat < @radios.size
+  claim terminates
+  claim never panics
   claim @radios[seat].suggestion() is not none
   claim @radios == (old @radios).with_item_at(seat, @radios[seat])
 
@@ -75,6 +78,9 @@ pub fn Fleet.join(edit self, seat: Seat) {
 }
 
 pub fn Fleet.repost(edit self, seat: Seat) {
+  require seat < @radios.size
+  claim terminates
+  claim never panics
   claim @radios == old @radios and @air == old @air + @radios[seat].posts()
 
   posts = @radios[seat].posts()
@@ -83,6 +89,10 @@ pub fn Fleet.repost(edit self, seat: Seat) {
 
 // The message stays in the air at the same index, and can be delivered again until it's discarded.
 pub fn Fleet.deliver(edit self, index: Size) {
+  require index < @air.size
+  claim terminates
+  claim never panics except [radio.out_of_attempts]
+
   spec message = (old @air)[index]
   spec receiver = (old @radios)[message.to]
   claim @radios[message.to].has_heard(receiver, message.from, message.board.value)
@@ -110,6 +120,9 @@ pub fn Fleet.deliver(edit self, index: Size) {
 
 // The last message in the air takes this one's index.
 pub fn Fleet.discard(edit self, index: Size) {
+  require index < @air.size
+  claim terminates
+  claim never panics
   claim @radios == old @radios and @air.size == (old @air).size - 1
 
   _ = @air.swap_remove(index)
@@ -118,6 +131,10 @@ pub fn Fleet.discard(edit self, index: Size) {
 // A crash in the middle of a step needs no call of its own. Before the save, it's the same as
 // losing the message that came in. After it, it's the same as losing those that went out.
 pub fn Fleet.restart(edit self, seat: Seat) {
+  require seat < @radios.size
+  claim terminates
+  claim never panics
+
   // The radio keeps its board, and forgets who has answered it. Nothing else changes.
   claim @radios[seat].board == (old @radios)[seat].board
   claim every other, is_witness in @radios[seat].witnesses { is_witness == (other == seat) }

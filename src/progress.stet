@@ -17,6 +17,8 @@ pub fn settle_without_rival(edit fleet: Fleet, team: Seat, in_range: [Bool]) {
   }
 
   claim fleet.radios[team].settled_number() == (old fleet.radios)[team].suggestion()?.number
+  claim terminates
+  claim never panics except [radio.out_of_attempts]
 
   ask_around(edit fleet, team, in_range)
 }
@@ -25,6 +27,8 @@ pub fn settle_without_rival(edit fleet: Fleet, team: Seat, in_range: [Bool]) {
 pub fn settle(edit fleet: Fleet, team: Seat, in_range: [Bool]) {
   proved require can_reach_majority(fleet.radios, team, in_range)
   claim fleet.radios[team].settled_number() is not none
+  claim terminates
+  claim never panics except [radio.out_of_attempts]
 
   ask_around(edit fleet, team, in_range)  // This ends the attempt that may have stale witnesses.
   ask_around(edit fleet, team, in_range)  // Now the team knows all that those in range do.

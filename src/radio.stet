@@ -219,9 +219,12 @@ fn Radio.conclude(edit self) {
   if @board.rivals(@seat, own.number).is_empty() {
     @board.slots[@seat] = Suggestion { ..own, is_settled: true }
   } else {
-    @suggest(own.attempt + 1)
+    @suggest(own.attempt.checked_add(1) else out_of_attempts())
   }
 }
+
+// This has a name so that a claim can say that it's the only way for a step to panic.
+pub fn out_of_attempts() -> never { panic("a team has made 2^63 - 1 attempts") }
 
 fn Radio.suggest(edit self, attempt: Int) {
   @board.slots[@seat] = Suggestion { attempt, number: @board.pick(@seat) }
