@@ -96,3 +96,46 @@ test "after a restart, a settled team keeps its number even against a rival" {
   expect radios[0].settled_number() == 1
   expect radios[2].suggestion() == Suggestion { attempt: 2, number: 2 }
 }
+
+// Returns what one join, or one radio hearing another's board, can change these radios into.
+fn next_states(radios: [Radio]) -> List<List<Radio>> {
+  var states = List<List<Radio>>()
+  for to, radio in radios {
+    for from, sender in radios {
+      var changed = copy radio
+      if from == to {
+        _ = changed.join()
+      } else {
+        _ = changed.receive(Message { from, to, kind: :post, board: Frozen.of(sender.board) })
+      }
+
+      if changed != radio {
+        var state = copy radios
+        state[to] = changed
+        states.push(state)
+      }
+    }
+  }
+
+  states
+}
+
+// Within an attempt, boards and witnesses only grow. So if attempts are limited, every order ends.
+test "in every order that three teams can hear each other, all settle within four attempts" {
+  var seen = Set<List<Radio>>(), unexplored: List<List<Radio>> = [roster_of(3)]
+  while unexplored.pop() is some(radios) {
+    expect radios.all(radio => (radio.suggestion()?.attempt else 0) <= 4)
+
+    states = next_states(radios)
+    if states.is_empty() {
+      expect radios.all(radio => radio.settled_number() is not none)
+    }
+
+    for state in take states {
+      if not seen.has(state) {
+        seen.add(state)
+        unexplored.push(state)
+      }
+    }
+  }
+}
