@@ -25,8 +25,8 @@
   off or out of range is gone, and is counted as "out of reach".
 - A waiting team posts again every 12 ticks, to the radios that haven't answered this attempt.
 - A restart can hit any radio that has turned up, until 40 ticks after `--spread`, and leaves it off
-  for 1 to 20 ticks. A waiting team keeps its suggestion, and gathers its majority again. Restarts
-  of radios on standby aren't printed.
+  for 1 to 20 ticks. A waiting team keeps its suggestion, and gathers its majority again as soon
+  as it's back on. Restarts of radios on standby aren't printed.
 - A run ends when every arrival, restart and reconnection has happened and no team is waiting, or
   else `--patience` ticks after the last of those. That ends only the watching: no radio gives up.
 - Histories are printed in order of arrival, and then the call numbers in order, with waiting teams

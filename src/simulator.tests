@@ -307,3 +307,88 @@ test "a clash is recorded with the rivals and the rank that the team's board gav
   // It needn't be 12, since a team ranks only those that it has heard of.
   expect highest_rank >= 10
 }
+
+test "teams arrive all through the spread, and make their first suggestion on arriving" {
+  settings = Settings { teams: 40, standby: 0, spread: each(0, 3, 1000), restarts: 0 }
+  teams = run(settings).devices.filter(device => device.member.role is :team)
+  expect teams.all(team => team.history[0].tick == team.arrives_at <= settings.spread)
+  expect teams.any(team => 10 * team.arrives_at <= settings.spread)
+  expect teams.any(team => 10 * team.arrives_at >= 9 * settings.spread)
+}
+
+test "a team's history has each of its restarts, as it was planned" (
+  restarts: Restarts,
+  seed: Int,
+) {
+  settings = Settings { restarts, seed }
+  plan = Simulation(settings)
+  for seat, device in run(settings).devices {
+    if device.member.role is not :team { continue }
+
+    planned = plan.planned_restarts.filter(restart => restart.seat == seat).reversed()
+    recorded = device.history.filter_map(entry => {
+      if entry.event is :restarted(downtime, _) {
+        Restart { tick: entry.tick, seat, downtime }
+      } else {
+        none
+      }
+    })
+
+    expect recorded == planned
+  }
+}
+
+test "a waiting team posts every 12 ticks to the very end, and at once when it's back on" {
+  settings = Settings { teams: 1, standby: 0, absent: 1, restarts: 4, seed: each(0..5) }
+  plan = Simulation(settings)
+  team = plan.devices.find_where(device => device.member.role is :team) else panic("no team")
+
+  var due = 0
+  watch_ticks(settings, (earlier, later) => {
+    posts = later.messages_sent() - earlier.messages_sent()
+    if is_off(plan, team, later.now) {
+      expect posts == 0
+      due = later.now + 1
+    } else if later.now == due {
+      expect posts == 1
+      due += 12
+    } else {
+      expect posts == 0
+    }
+  })
+}
+
+fn Simulation.messages_sent(self) -> Int {
+  @fleet.air.size + @traffic.heard + @traffic.lost + @traffic.missed
+}
+
+type Reconnect = Int where 0 <= it <= 1000
+
+test "a run ends once all that's planned is over and nobody waits, or patience runs out" (
+  absent: Few,
+  cut_off: Few,
+  restarts: Restarts,
+  reconnect: Reconnect?,
+  patience: Spread,
+  seed: Int,
+) {
+  settings = Settings { standby: 0, absent, cut_off, restarts, reconnect, patience, seed }
+  plan = Simulation(settings)
+  var last_planned = reconnect else 0
+  for device in plan.devices { last_planned = max(last_planned, device.arrives_at) }
+  for restart in plan.planned_restarts {
+    last_planned = max(last_planned, restart.tick + restart.downtime)
+  }
+
+  simulation = run(settings)
+  settled_at = simulation.devices
+    .flat_map(device => device.history)
+    .filter(entry => entry.event is :settled(_))
+    .map(entry => entry.tick)
+  expect simulation.now
+    == if settled_at.size == 5 {
+      max(last_planned, settled_at.max() else 0)
+    } else {
+      last_planned + patience
+    }
+}
