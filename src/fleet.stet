@@ -124,6 +124,9 @@ pub fn Fleet.discard(edit self, index: Size) {
   claim terminates
   claim never panics
   claim @radios == old @radios and @air.size == (old @air).size - 1
+  claim every at, message in @air {
+    message == (old @air)[if at == index { @air.size } else { at }]
+  }
 
   _ = @air.swap_remove(index)
 }

@@ -38,6 +38,11 @@ fn check_histories(simulation: Simulation, sections: [Str]) {
     expect lines[0].ends_with(", behind the ridge") == device.member.is_cut_off
     expect lines[1..].map(line => numbers_in(line))
       == device.history.map(entry => numbers_of(entry))
+    for index, entry in device.history {
+      if entry.event is :clashed(_, [rival], _) {
+        expect seat_named_in(simulation, lines[index + 1]) == rival
+      }
+    }
   }
 }
 

@@ -26,3 +26,10 @@ code=0
 "$PROGRAM" --absent 8 > out || code=$?
 [ "$code" -eq 1 ]
 [ "$(grep -c 'still waiting' out)" -eq 5 ]
+
+if [ -w /dev/full ]; then
+  code=0
+  "$PROGRAM" > /dev/full 2> errors || code=$?
+  [ "$code" -eq 3 ]
+  grep -q 'the output is incomplete' errors
+fi
