@@ -157,6 +157,7 @@ pub proof fn contenders_pick_apart(board: Board, first: Seat, second: Seat) {
   require board.is_contender(first), board.has_rival(first, board.number_of(first))
   require board.is_contender(second), board.has_rival(second, board.number_of(second))
   claim board.pick(first) < board.pick(second) by {
+    // The first is one of those that the second ranks behind.
     prove board.place_of(first) < board.place_of(second)
     if board.pick(second) <= board.pick(first) {
       free_numbers_agree(board, first, second, board.pick(second), board.pick(first))
@@ -173,7 +174,6 @@ proof fn free_numbers_agree(board: Board, first: Int, second: Int, low: Int, hig
   if low < high {
     free_numbers_agree(board, first, second, low, high - 1)
   } else if low > 0 {
-    prove board.has_rival(first, low) == board.has_rival(second, low)
     free_numbers_agree(board, first, second, low - 1, high - 1)
   }
 }

@@ -47,11 +47,11 @@ spec fn can_reach_majority(radios: [Radio], team: Int, in_range: [Bool]) -> Bool
 fn ask_around(edit fleet: Fleet, team: Seat, in_range: [Bool]) {
   proved require can_reach_majority(fleet.radios, team, in_range)
   spec earlier = old fleet.radios
-  claim is_round_up_to(in_range.size, earlier, fleet.radios, team, in_range)
+  claim is_round_so_far(in_range.size, earlier, fleet.radios, team, in_range)
   claim fleet.radios[team].is_settled() or fleet.radios[team].attempt() > earlier[team].attempt()
 
   for peer, is_in_range in in_range {
-    invariant is_round_up_to(peer, earlier, fleet.radios, team, in_range)
+    invariant is_round_so_far(peer, earlier, fleet.radios, team, in_range)
 
     if is_in_range and fleet.radios[team].is_waiting() and not fleet.radios[team].witnesses[peer] {
       spec before = fleet.radios
@@ -66,7 +66,7 @@ fn ask_around(edit fleet: Fleet, team: Seat, in_range: [Bool]) {
 }
 
 // What a round has done once it's been through the seats below `end`.
-spec fn is_round_up_to(
+spec fn is_round_so_far(
   end: Int,
   earlier: [Radio],
   later: [Radio],

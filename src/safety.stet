@@ -225,18 +225,7 @@ pub proof fn settled_teams_differ(radios: [Radio], witnesses: [List<Bool>]) {
     every b in 0..radios.size {
       not (radios[a].is_settled() and radios[b].is_settled() and are_rivals(radios[a], radios[b]))
     }
-  } by {
-    lists_overlap(witnesses[a], witnesses[b])
   }
-}
-
-proof fn lists_overlap(a: [Bool], b: [Bool]) {
-  require a.size == b.size
-  claim if a.count(is_in => is_in) + b.count(is_in => is_in) > a.size {
-    any seat in 0..a.size { a[seat] and b[seat] }
-  }
-
-  if a.size > 0 { lists_overlap(a[..a.size - 1], b[..b.size - 1]) }
 }
 
 pub proof fn majorities_have_saved(
