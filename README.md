@@ -56,25 +56,52 @@ No limit is set, so a much larger roster runs out of memory.
 
 ## What's proved
 
-These are claims on `Fleet`, in src/fleet.stet, which is what the simulator runs. They hold for a
-roster of any size, and any order of arrivals, restarts, and late, repeated or lost messages.
+The proofs are about `Fleet`, which is the radios, disks and messages that the simulator runs. They
+hold for a roster of any size. They assume that radios share a roster and follow the rules, that
+messages aren't altered, and that a save is whole and lasting before the radio sends anything.
+
+**In any order of arrivals, restarts, and late, repeated or lost messages** (src/fleet.stet):
 
 - No two teams settle on the same number.
 - A settled number never changes, even across a restart.
 - Every number, suggested or settled, is at least 1 and below twice the count of teams that have
   made a suggestion so far.
 - No team settles until a majority of the roster have saved its number.
+- A waiting team keeps its suggestion until a majority have answered it. Each time that it posts
+  again, it asks every radio that hasn't, and every post that's heard gets a reply.
+- The answer that completes a majority ends the attempt. The team settles if it knows of no rival.
+  Otherwise it suggests the r-th number that's free on its board, where r is its place among the
+  contenders that it knows of.
+- A restart leaves a radio with the board that it had, and makes it forget who has answered.
+- No join, post, delivery, loss or restart hangs or panics, unless a team has made 2^63 - 1 attempts
+  or memory runs out.
 
-The simulated world is one where radios share a roster and follow the rules, messages aren't
-altered, and a save is whole and lasting before the radio sends anything.
+**A clash can be resolved** (src/board.stet). Two contenders who each have a rival, and see the same
+board, pick different numbers. Nothing is proved of two whose boards differ, and they may clash
+again.
+
+**There are no dead ends** (src/progress.stet). Start from any state that those faults can lead to,
+and let one waiting team talk to any majority that includes it. In a round, it goes through those
+radios in roster order, and exchanges a post and a reply with each that hasn't answered its attempt.
+
+- If none of them has a rival for its number on its board, it settles on that number in one round.
+- Whatever rivals it has, it settles within four rounds.
+
+This stops short of "every team gets a number in the end". It supposes that during those rounds the
+team's messages get through, no others land, and no radio joins or restarts.
 
 ## What's only tested
 
-- That a team which can keep reaching a majority does get a number, and that a waiting team keeps
-  posting. The proofs say nothing about progress.
-- That the pick after a clash is exactly the r-th free number. It's proved to be free on the radio's
-  own board, and small.
-- The simulator's arrivals, faults and timing, the options, and the printed report.
+- That teams which keep interrupting each other all finish. The tests try drawn runs with faults.
+  For a roster of three teams, they also try every order of joining and hearing each other's current
+  boards, with no restarts or late messages.
+- The simulator: when teams arrive and post again, which radios restart and how long they're off,
+  how messages are lost, delayed and repeated, what the ridge blocks and until when, and when a run
+  ends.
+- The histories, the printed report, the options and the exit codes.
+
+The simulator's and the report's indexes and arithmetic are checked at run time, and aren't proved
+never to panic.
 
 ## The code
 
@@ -84,5 +111,6 @@ altered, and a save is whole and lasting before the radio sends anything.
 | radio.stet | the rules that each radio follows |
 | fleet.stet | all the radios, their disks and the messages in the air |
 | safety.stet | why the fleet's claims hold |
+| progress.stet | why a team that reaches a majority settles |
 | simulator.stet, roster.stet | time, arrivals and faults |
 | main.stet, settings.stet, report.stet | the command |
