@@ -84,6 +84,15 @@ test "a restart is reported with the number that the team kept" with scenarios {
   })
 }
 
+test "a restart of a radio that's already off says when it's really back on" with scenarios {
+  expected = """
+      tick 35  restarts, off for 14 ticks, still settled on 2
+      tick 37  restarts, off for 12 ticks, still settled on 2
+
+    """
+  with_tool(() => { expect run_command("--seed 135").stdout.contains(expected) })
+}
+
 test "teams without a majority are reported as waiting, with exit code 1" with scenarios {
   with_tool(() => {
     outcome = run_command("--teams 2 --standby 1 --absent 3 --spread 0 --restarts 0 --patience 500")
