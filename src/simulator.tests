@@ -338,6 +338,23 @@ test "a team's history has each of its restarts, as it was planned" (
   }
 }
 
+test "a team's radio is off exactly when the latest restart in its history says so" (
+  teams: Few,
+  restarts: Restarts,
+  seed: Int,
+) {
+  watch_ticks(Settings { teams, standby: 0, absent: 0, restarts, seed }, (_, later) => {
+    for seat, device in later.devices {
+      var back_at = device.arrives_at
+      for entry in device.history {
+        if entry.event is :restarted(downtime, _) { back_at = entry.tick + downtime }
+      }
+
+      expect later.can_reach(seat, seat) == (later.now >= back_at)
+    }
+  })
+}
+
 test "a waiting team posts every 12 ticks to the very end, and at once when it's back on" {
   settings = Settings { teams: 1, standby: 0, absent: 1, restarts: 4, seed: each(0..5) }
   plan = Simulation(settings)
