@@ -27,6 +27,8 @@
 - A restart can hit any radio that has turned up, until 40 ticks after `--spread`, and leaves it off
   for 1 to 20 ticks. A waiting team keeps its suggestion, and gathers its majority again as soon
   as it's back on. Restarts of radios on standby aren't printed.
+- A restart can hit a radio that's still off, and never brings it back sooner. Each restart's line
+  says how long the radio is off from then.
 - A run ends when every arrival, restart and reconnection has happened and no team is waiting, or
   else `--patience` ticks after the last of those. That ends only the watching: no radio gives up.
 - Histories are printed in order of arrival, and then the call numbers in order, with waiting teams

@@ -126,10 +126,13 @@ fn Simulation.run_tick(edit self) {
 fn Simulation.restart(edit self, seat: Seat, downtime: Int) {
   @fleet.restart(seat)
 
-  edit device = @devices[seat]
-  device.off_until = max(device.off_until, @now + downtime)
-  device.reposts_at = device.off_until
-  if @fleet.radios[seat].suggestion() is some(kept) { @record(seat, :restarted(downtime, kept)) }
+  // The radio may be off for longer already, from an earlier restart.
+  back_at = max(@devices[seat].off_until, @now + downtime)
+  @devices[seat].off_until = back_at
+  @devices[seat].reposts_at = back_at
+  if @fleet.radios[seat].suggestion() is some(kept) {
+    @record(seat, :restarted(back_at - @now, kept))
+  }
 }
 
 fn Simulation.run_team(edit self, seat: Seat) {

@@ -316,7 +316,7 @@ test "teams arrive all through the spread, and make their first suggestion on ar
   expect teams.any(team => 10 * team.arrives_at >= 9 * settings.spread)
 }
 
-test "a team's history has each of its restarts, as it was planned" (
+test "a team's history has each planned restart, and none cuts an earlier one short" (
   restarts: Restarts,
   seed: Int,
 ) {
@@ -325,7 +325,12 @@ test "a team's history has each of its restarts, as it was planned" (
   for seat, device in run(settings).devices {
     if device.member.role is not :team { continue }
 
-    planned = plan.planned_restarts.filter(restart => restart.seat == seat).reversed()
+    var planned = plan.planned_restarts.filter(restart => restart.seat == seat).reversed()
+    for at in 1..planned.size {
+      ticks_left = planned[at - 1].tick + planned[at - 1].downtime - planned[at].tick
+      planned[at].downtime = max(planned[at].downtime, ticks_left)
+    }
+
     recorded = device.history.filter_map(entry => {
       if entry.event is :restarted(downtime, _) {
         Restart { tick: entry.tick, seat, downtime }
