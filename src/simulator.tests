@@ -124,6 +124,14 @@ test "a seed decides the whole run" {
   expect run(Settings { seed: 7 }).devices != run(Settings { seed: 8 }).devices
 }
 
+test "different seeds give different rosters, however large they are" {
+  var seeds = Set.of(List.filled_by(2000, seed => seed))
+  for bit in 0..63 { seeds.extend([1 << bit, -(1 << bit)]) }
+
+  rosters = seeds.map(seed => Simulation(Settings { seed }).devices.map(device => device.member.id))
+  expect Set.of(rosters).size == seeds.size
+}
+
 // Goes through the ticks that `run` does, and passes on the simulation before and after each.
 fn watch_ticks(settings: Settings, check: fn(Simulation, Simulation)) {
   finished = run(settings)
