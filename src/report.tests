@@ -42,6 +42,12 @@ fn check_histories(simulation: Simulation, sections: [Str]) {
       if entry.event is :clashed(_, [rival], _) {
         expect seat_named_in(simulation, lines[index + 1]) == rival
       }
+
+      if entry.event is :restarted(_, _) {
+        has_settled = lines[..index + 1].any(line => line.contains("settles on"))
+        state = if has_settled { "still settled on" } else { "still suggesting" }
+        expect lines[index + 1].contains(state)
+      }
     }
   }
 }
