@@ -92,9 +92,10 @@ team's messages get through, no others land, and no radio joins or restarts.
 
 ## What's only tested
 
-- That teams which keep interrupting each other all finish. The tests try drawn runs with faults.
-  For a roster of three teams, they also try every order of joining and hearing each other's current
-  boards, with no restarts or late messages.
+- That teams which keep interrupting each other all finish. The tests try drawn runs with faults,
+  some of which hold back each message that would let a team settle. For a roster of three teams,
+  they also try every order of joining and hearing each other's current boards, with no restarts or
+  late messages.
 - The simulator: when teams arrive and post again, which radios restart and how long they're off,
   how messages are lost, delayed and repeated, what the ridge blocks and until when, and when a run
   ends.

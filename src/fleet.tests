@@ -145,3 +145,35 @@ test "a team with a majority and no rival settles on its first attempt" {
   progress.settle_without_rival(edit fleet, 3, [true, false, false, true, true])
   expect fleet.radios[3].suggestion() == Suggestion { attempt: 1, number: 1, is_settled: true }
 }
+
+fn Fleet.would_settle(self, message: Message) -> Bool {
+  var receiver = copy @radios[message.to]
+  _ = receiver.receive(message)
+  receiver.settled_number() != @radios[message.to].settled_number()
+}
+
+// Messages that are held back pile up, so teams clash on stale boards. A run takes some hundreds of
+// steps.
+test "every team settles, even if each message that would settle one is held back to the last" (
+  roster_size: RosterSize,
+  seed: u32,
+) {
+  var fleet = Fleet(roster_size), rng = random.new(seed)
+  for _ in 0..5000 {
+    if fleet.settled_numbers().all(number => number is not none) { break }
+
+    step = random_step(edit rng)
+    is_held_back = match step {
+      :repost(_) => not fleet.air.is_empty()
+      :deliver(n) | :repeat(n) | :lose(n) => {
+        not fleet.air.all(message => fleet.would_settle(message))
+          and fleet.would_settle(fleet.air[n % fleet.air.size])
+      }
+      else => false
+    }
+
+    if not is_held_back { fleet.take_step(step) }
+  }
+
+  expect fleet.settled_numbers().all(number => number is not none)
+}
