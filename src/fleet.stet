@@ -68,6 +68,9 @@ pub fn Fleet.join(edit self, seat: Seat) {
   claim @radios[seat].suggestion() is not none
   claim @radios == (old @radios).with_item_at(seat, @radios[seat])
 
+  // A team that asks again keeps its suggestion, and the answers that it has gathered.
+  claim if (old @radios)[seat].suggestion() is not none { @radios == old @radios }
+
   actions = @radios[seat].join()
   proof safety.step_is_safe(old @radios, @radios, @air, @witnesses, seat, none)
   @witnesses = proof_only(safety.witnesses_after(@witnesses, (old @radios)[seat], @radios[seat]))
