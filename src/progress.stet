@@ -120,8 +120,8 @@ fn exchange(edit fleet: Fleet, team: Seat, peer: Seat) {
 
   first_post = fleet.air.size
   fleet.repost(team)
-  offset =
-    fleet.air[first_post..].find_where(post => post.to == peer and post.kind is :post) else return
+  offset = fleet.air[first_post..].find_where(post => post.to == peer and post.kind is :post)
+    else panic("a waiting team posts to each radio that hasn't answered")
   fleet.deliver(first_post + offset)
   fleet.deliver(fleet.air.size - 1)
 }
