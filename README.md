@@ -50,9 +50,14 @@ Messages: 44 heard (1 of them twice), 16 lost, 23 out of reach.
     tmp/main --help
 
 It exits with 0 if every team settled, 1 if any is still waiting, 2 for a wrong option, and 3 if the
-report couldn't be written. Time and memory grow with the cube of the roster: 500 teams take about
-1 s and 260 MB, and 1,000 take 7 s and 2 GB, or 26 s and 8 GB if they all arrive at once.
-No limit is set, so a much larger roster runs out of memory.
+report couldn't be written. If the reader closes its pipe early, as `head` does, it exits quietly
+with 141.
+
+Time and memory grow with the cube of the count of teams. On a fast machine, 500 teams take about
+1 s and 260 MB, and 1,000 take 7 s and 2 GB, or 26 s and 8 GB if they all arrive at once. However
+few teams there are, memory grows with the square of the roster, so 5,000 radios take 1 GB. Every
+tick is simulated, even if nothing happens in it, and 100 million take a few seconds. No limit is
+set, so a much larger roster runs out of memory, and exits with 102 or is killed by the system.
 
 ## What's proved
 

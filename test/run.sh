@@ -33,3 +33,8 @@ if [ -w /dev/full ]; then
   [ "$code" -eq 3 ]
   grep -q 'the output is incomplete' errors
 fi
+
+# This report is larger than a pipe holds, so its reader is gone before it ends.
+{ "$PROGRAM" --restarts 100000 2> errors || echo $? > code; } | head -n 1 > out
+[ "$(cat code)" -eq 141 ]
+[ ! -s errors ]
