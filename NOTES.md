@@ -9,6 +9,13 @@
   that knows it has settled leaves it out of the ranking, so latecomers get smaller numbers.
 - **Does a restart keep the radio's disk?** We say yes: it loses only its memory. A radio whose disk
   is wiped must not rejoin under the same identifier, since others rely on what it told them.
+- **How large a roster must the simulator take?** The spec doesn't say, so no option has a limit.
+  Every radio has a slot for every other, so `--standby 100000` fills the machine's memory even with
+  five teams, and so does a huge `--restarts`. Given a size, we could refuse more with exit code 2.
+  Tens of thousands of radios would need boards that list only the teams that have been heard of.
+- **Should the totals say when the last team settled?** Now "settled by tick N" gives the tick on
+  which the run ended. That's often later, as a restart or a reconnection was still to come, so it
+  doesn't measure how quickly teams settle. The totals could give both.
 
 ## Rules that must always hold
 1. No two teams ever settle on the same number.
