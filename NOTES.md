@@ -1,21 +1,10 @@
 # Notes
 
 ## Open questions
-- **Does a radio that only answers count as a team that has taken part?** We say no. A team takes
-  part from its first suggestion. The roster may also have radios on standby, which count toward a
-  majority and ask for no number. Without them, over half of the roster would have to turn out before
-  anyone settled, and any number up to the roster's size would meet the bound.
-- **Is a team that has settled still a contender?** We say no. Its number stays taken, but a radio
-  that knows it has settled leaves it out of the ranking, so latecomers get smaller numbers.
-- **Does a restart keep the radio's disk?** We say yes: it loses only its memory. A radio whose disk
-  is wiped must not rejoin under the same identifier, since others rely on what it told them.
 - **How large a roster must the simulator take?** The spec doesn't say, so no option has a limit.
   Every radio has a slot for every other, so `--standby 100000` fills the machine's memory even with
   five teams, and so does a huge `--restarts`. Given a size, we could refuse more with exit code 2.
   Tens of thousands of radios would need boards that list only the teams that have been heard of.
-- **Should the totals say when the last team settled?** Now "settled by tick N" gives the tick on
-  which the run ended. That's often later, as a restart or a reconnection was still to come, so it
-  doesn't measure how quickly teams settle. The totals could give both.
 
 ## Rules that must always hold
 1. No two teams ever settle on the same number.
@@ -23,8 +12,15 @@
 3. Every number is at least 1, and below twice the count of teams that have taken part so far.
 4. A team that can't reach a majority of the roster keeps waiting. It doesn't settle or give up.
 5. A team that can keep reaching a majority gets a number in the end.
+6. The tick after "settled by" is that of the latest "settles on" line in the histories.
 
 ## Other rules
+- A team takes part from its first suggestion. A radio on standby counts toward a majority, but asks
+  for no number, and isn't a team that has taken part.
+- A team that has settled isn't a contender. Its number stays taken, but a radio that knows it has
+  settled leaves it out of the ranking, so latecomers get smaller numbers.
+- A restart loses a radio's memory, and keeps its disk. A radio whose disk is wiped must not rejoin
+  under the same identifier, since others rely on what it told them.
 - A majority is over half of the whole roster, including absent radios. A team counts itself.
 - A team's radio is off until it arrives. It goes on answering others after it settles.
 - The simulator makes up 64-bit identifiers from the seed.
@@ -40,3 +36,5 @@
   else `--patience` ticks after the last of those. That ends only the watching: no radio gives up.
 - Histories are printed in order of arrival, and then the call numbers in order, with waiting teams
   last.
+- The totals say "by tick N" if any team has settled, even while others wait, and otherwise leave
+  those words out. The next line always gives the tick on which the run ended.
