@@ -133,3 +133,24 @@ test "a wrong option is refused, with exit code 2" with scenarios {
     expect run_command("--leader 1").exit_code == 2
   })
 }
+
+const roster_refusal = CommandResult {
+  exit_code: 2,
+  stderr: "callsigns: --teams, --standby and --absent add up to more than 500 radios (see --help)\n",
+}
+
+const restarts_refusal = CommandResult {
+  exit_code: 2,
+  stderr: "callsigns: --restarts is above 100,000 (see --help)\n",
+}
+
+test "a roster of more than 500 radios is refused, counting the defaults" with scenarios {
+  with_tool(() => {
+    expect run_command("--teams 1 --standby 300 --absent 200") == roster_refusal
+    expect run_command("--standby 495") == roster_refusal
+  })
+}
+
+test "more than 100,000 restarts are refused" with scenarios {
+  with_tool(() => { expect run_command("--restarts 100001") == restarts_refusal })
+}
