@@ -56,6 +56,9 @@ pub type Simulation {
   settings: Settings,
   rng: random.Rng,
 }
+  // No run is larger than this, since its memory grows with the cube of the count of teams.
+  claim @devices.size == @fleet.radios.size <= 500
+  claim @planned_restarts.size <= 100_000
 
 // Runs until all that's planned has happened and no team is waiting, or else patience runs out.
 pub fn run(settings: Settings) -> Simulation {
