@@ -1,10 +1,7 @@
 # Notes
 
 ## Open questions
-- **How large a roster must the simulator take?** The spec doesn't say, so no option has a limit.
-  Every radio has a slot for every other, so `--standby 100000` fills the machine's memory even with
-  five teams, and so does a huge `--restarts`. Given a size, we could refuse more with exit code 2.
-  Tens of thousands of radios would need boards that list only the teams that have been heard of.
+None.
 
 ## Rules that must always hold
 1. No two teams ever settle on the same number.
@@ -13,6 +10,8 @@
 4. A team that can't reach a majority of the roster keeps waiting. It doesn't settle or give up.
 5. A team that can keep reaching a majority gets a number in the end.
 6. The tick after "settled by" is that of the latest "settles on" line in the histories.
+7. No run starts with more than 500 radios or 100,000 restarts, and none within those limits is
+   refused for its size. These limits are the simulator's: rules 1 to 5 hold for any roster.
 
 ## Other rules
 - A team takes part from its first suggestion. A radio on standby counts toward a majority, but asks

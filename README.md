@@ -53,17 +53,25 @@ It exits with 0 if every team settled, 1 if any is still waiting, 2 for a wrong 
 report couldn't be written. If the reader closes its pipe early, as `head` does, it exits quietly
 with 141.
 
-Time and memory grow with the cube of the count of teams. On a fast machine, 500 teams take about
-1 s and 260 MB, and 1,000 take 7 s and 2 GB, or 26 s and 8 GB if they all arrive at once. However
-few teams there are, memory grows with the square of the roster, so 5,000 radios take 1 GB. Every
-tick is simulated, even if nothing happens in it, and 100 million take a few seconds. No limit is
-set, so a much larger roster runs out of memory, and exits with 102 or is killed by the system.
+A roster has at most 500 radios. That's `--teams`, `--standby` and `--absent` together, whether
+given or left at their defaults. `--restarts` is at most 100,000. More than either is a wrong
+option.
+
+Time and memory grow with the cube of the count of teams, so a full roster can be costly. 500 teams
+usually take a few seconds and 260 MB, or 1 GB if they all arrive at once. The most memory that has
+been seen is 3.5 GB, in 14 s, for this:
+
+    tmp/main --teams 500 --standby 0 --absent 0 --spread 0 --loss 0 --repeats 100
+
+`--spread`, `--reconnect` and `--patience` have no such limit. Every tick is simulated, even if
+nothing happens in it, and with the default roster 100 million take a few seconds.
 
 ## What's proved
 
-The proofs are about `Fleet`, which is the radios, disks and messages that the simulator runs. They
-hold for a roster of any size. They assume that radios share a roster and follow the rules, that
-messages aren't altered, and that a save is whole and lasting before the radio sends anything.
+The proofs of the radios' rules are about `Fleet`, which is the radios, disks and messages that the
+simulator runs. They hold for a roster of any size, even one that the simulator refuses. They assume
+that radios share a roster and follow the rules, that messages aren't altered, and that a save is
+whole and lasting before the radio sends anything.
 
 **In any order of arrivals, restarts, and late, repeated or lost messages** (src/fleet.stet):
 
@@ -94,6 +102,11 @@ radios in roster order, and exchanges a post and a reply with each that hasn't a
 
 This stops short of "every team gets a number in the end". It supposes that during those rounds the
 team's messages get through, no others land, and no radio joins or restarts.
+
+**No run is too large** (src/simulator.stet). The options are checked against the limits when
+they're read, and it's proved from there that no simulation has more than 500 radios, or more than
+100,000 restarts planned. That nothing within the limits is refused is only tested, and the costs
+above are only measured.
 
 ## What's only tested
 

@@ -154,3 +154,17 @@ test "a roster of more than 500 radios is refused, counting the defaults" with s
 test "more than 100,000 restarts are refused" with scenarios {
   with_tool(() => { expect run_command("--restarts 100001") == restarts_refusal })
 }
+
+test "--help gives both limits" with scenarios {
+  with_tool(() => {
+    help = run_command("--help").stdout
+    expect help.contains("at most 500 radios") and help.contains("at most 100,000 restarts")
+  })
+}
+
+test "a roster of exactly 500 is run" with scenarios {
+  with_tool(() => {
+    outcome = run_command("--standby 494")
+    expect outcome.exit_code == 0 and outcome.stdout.starts_with("Roster of 500: 5 teams,")
+  })
+}

@@ -4,6 +4,8 @@ import cli
 pub type Percent = Int where 0 <= it <= 100
 
 // Simulates volunteer teams' radios picking short call numbers without a leader.
+// A roster has at most 500 radios, which is --teams, --standby and --absent together.
+// A run has at most 100,000 restarts.
 pub data Settings {
   teams: Size = 5,          // teams that turn out and ask for a number
   standby: Size = 3,        // radios that answer from the start, but ask for no number
@@ -16,6 +18,10 @@ pub data Settings {
   reconnect: Size? = none,  // the tick from which those teams are in range of the rest
   patience: Size = 10_000,  // ticks to watch waiting teams for, once nothing else is planned
   seed: Int = 1,            // the same seed and options give the same run
-} where cut_off <= teams, "--cut-off is above --teams"
+}
+  where teams + standby + absent <= 500,
+    "--teams, --standby and --absent add up to more than 500 radios",
+    restarts <= 100_000, "--restarts is above 100,000",
+    cut_off <= teams, "--cut-off is above --teams"
 
 pub Settings is cli.Cli

@@ -22,6 +22,9 @@ for seed in $(seq 1 100); do
 done
 check_numbers 300 --standby 20 --absent 80 --spread 0 --restarts 300
 
+# This is the largest run that's allowed.
+check_numbers 500 --standby 0 --absent 0 --restarts 100000
+
 code=0
 "$PROGRAM" --absent 8 > out || code=$?
 [ "$code" -eq 1 ]
