@@ -2,14 +2,14 @@
 import cli
 import io
 import ./report
-import ./settings { Settings }
+import ./settings
 import ./simulator
 
 // Exits with 0 if every team settled, 1 if any is still waiting, 2 for a wrong option, and 3 if the
 // report couldn't be written.
 fn main() -> u8 {
-  settings = cli.read<Settings>("callsigns") catch e { return cli.report(e) }
-  simulation = simulator.run(settings)
+  options = settings.from_command_line() catch e { return cli.report(e) }
+  simulation = simulator.run(options)
   io.with_stdout(add => add(report.text(simulation))) catch e {
     return io.report(3, "callsigns: the output is incomplete: {e}")
   }

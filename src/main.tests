@@ -155,6 +155,42 @@ test "more than 100,000 restarts are refused" with scenarios {
   with_tool(() => { expect run_command("--restarts 100001") == restarts_refusal })
 }
 
+test "a figure that's too large names its limit, however many digits it has" with scenarios {
+  // Two of these are the largest Size and the next number, and two are the same for an Int.
+  figure = each(
+    "1000000",
+    "72057594037927936",
+    "72057594037927937",
+    "9223372036854775807",
+    "9223372036854775808",
+    "1000000000000000000000000000000000000000000000000",
+  )
+  with_tool(() => {
+    for option in ["--teams", "--standby", "--absent"] {
+      expect run_command("{option} {figure}") == roster_refusal
+      expect run_command("--seed -1 {option}={figure}") == roster_refusal
+    }
+
+    expect run_command("--teams {figure} --standby {figure} --absent {figure}") == roster_refusal
+    expect run_command("--restarts {figure}") == restarts_refusal
+    expect run_command("--restarts={figure}") == restarts_refusal
+  })
+}
+
+test "a figure that's wrong in another way isn't said to be over a limit" with scenarios {
+  (line, message) = each(
+    ("--teams -1", "--teams must be at least 0, and not too large"),
+    ("--restarts=-1", "--restarts must be at least 0, and not too large"),
+    ("--absent -9223372036854775809", "--absent is out of range"),
+    ("--standby 600x", "--standby has to be an integer"),
+    ("--spread 9223372036854775808", "--spread is out of range"),
+  )
+  with_tool(() => {
+    expect run_command(line)
+      == CommandResult { exit_code: 2, stderr: "callsigns: {message} (see --help)\n" }
+  })
+}
+
 test "--help gives both limits" with scenarios {
   with_tool(() => {
     help = run_command("--help").stdout

@@ -1,4 +1,4 @@
-// What a simulation is asked to do. The comments below become the text of --help.
+// What a simulation is asked to do. The comments on Settings become the text of --help.
 import cli
 
 pub type Percent = Int where 0 <= it <= 100
@@ -25,3 +25,24 @@ pub data Settings {
     cut_off <= teams, "--cut-off is above --teams"
 
 pub Settings is cli.Cli
+
+pub fn from_command_line() -> Settings {
+  cli.read<Settings>("callsigns") catch e { fail with_limit_named(e) }
+}
+
+// A figure that's too large for a Size is refused before the limits above are checked, in words
+// that don't give them. Their messages are repeated here, since a `where` can't use a constant.
+fn with_limit_named(take error: cli.Error) -> cli.Error {
+  if error.reason is not :invalid { return error }
+
+  position = error.position else return error
+  figure = Env.args()[position].trim_prefix("{error.name}=")
+  if figure.starts_with("-") { return error }
+
+  match "{error.name}" {
+    "--teams" | "--standby" | "--absent" =>
+      cli.invalid("callsigns", "--teams, --standby and --absent add up to more than 500 radios")
+    "--restarts" => cli.invalid("callsigns", "--restarts is above 100,000")
+    else => error
+  }
+}

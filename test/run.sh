@@ -25,6 +25,23 @@ check_numbers 300 --standby 20 --absent 80 --spread 0 --restarts 300
 # This is the largest run that's allowed.
 check_numbers 500 --standby 0 --absent 0 --restarts 100000
 
+# Takes the limit that has to be named, and options that are over it.
+check_refused() {
+  limit=$1
+  shift
+  code=0
+  "$PROGRAM" "$@" > out 2> errors || code=$?
+  [ "$code" -eq 2 ]
+  [ ! -s out ]
+  [ "$(wc -l < errors)" -eq 1 ]
+  grep -q " $limit " errors
+}
+
+check_refused 500 --standby 495
+check_refused 500 --teams 99999999999999999999
+check_refused 100,000 --restarts 100001
+check_refused 100,000 --restarts 99999999999999999999
+
 code=0
 "$PROGRAM" --absent 8 > out || code=$?
 [ "$code" -eq 1 ]
