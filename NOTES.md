@@ -35,5 +35,3 @@ None.
   else `--patience` ticks after the last of those. That ends only the watching: no radio gives up.
 - Histories are printed in order of arrival, and then the call numbers in order, with waiting teams
   last.
-- The totals say "by tick N" if any team has settled, even while others wait, and otherwise leave
-  those words out. The next line always gives the tick on which the run ended.

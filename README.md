@@ -40,8 +40,13 @@ Call numbers
     4  DDFD-B48A-B9ED-4A21
 
 3 of 3 teams settled by tick 91. The highest number is 4, and the limit is 5.
+The run ended at tick 91.
 Messages: 44 heard (1 of them twice), 16 lost, 23 out of reach.
 ```
+
+"By tick 91" is when the last team settled, so it's the figure to compare between runs. It counts
+only the teams that did settle, and is left out if none did. The run may end later, if a restart or
+a reconnection is still to come, or a team is still waiting.
 
     tmp/main --teams 12 --spread 0 --loss 60 --seed 4   # a crowd on a bad channel
     tmp/main --teams 2 --standby 30 --absent 20         # a long roster, and still numbers below 4
@@ -107,6 +112,10 @@ team's messages get through, no others land, and no radio joins or restarts.
 they're read, and it's proved from there that no simulation has more than 500 radios, or more than
 100,000 restarts planned. That nothing within the limits is refused is only tested, and the costs
 above are only measured.
+
+**The tick for "settled by" is the latest settlement in the histories** (src/simulator.stet), and
+there's one exactly if the histories have a settlement. Recording the histories, and printing them
+and that tick, are only tested.
 
 ## What's only tested
 

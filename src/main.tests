@@ -29,6 +29,7 @@ test "it prints each team's attempts and final number" with scenarios {
         4  AFA7-8247-C6A8-2034
 
     3 of 3 teams settled by tick 18. The highest number is 4, and the limit is 5.
+    The run ended at tick 18.
     Messages: 21 heard (0 of them twice), 3 lost, 4 out of reach.
 
     """
@@ -66,11 +67,144 @@ test "it prints the example in README.md" with scenarios {
         4  DDFD-B48A-B9ED-4A21
 
     3 of 3 teams settled by tick 91. The highest number is 4, and the limit is 5.
+    The run ended at tick 91.
     Messages: 44 heard (1 of them twice), 16 lost, 23 out of reach.
 
     """
   with_tool(() => {
     expect run_command("--teams 3 --restarts 6") == CommandResult { stdout: expected }
+  })
+}
+
+test "the totals say when the last team settled, though a restart came later" with scenarios {
+  expected = """
+    Roster of 9: 5 teams, 3 on standby, 1 absent. A majority is 5.
+
+    Team AB49-ED3D-B4C6-6435
+      tick  1  attempt 1: suggests 1
+      tick 25  clashes on 1 with 2 teams, and ranks 2
+      tick 25  attempt 2: suggests 4
+      tick 31  settles on 4
+
+    Team DDFD-B48A-B9ED-4A21
+      tick  2  attempt 1: suggests 3
+      tick 26  settles on 3
+
+    Team E3FA-941B-0521-9325
+      tick 18  attempt 1: suggests 1
+      tick 22  clashes on 1 with 2 teams, and ranks 4
+      tick 22  attempt 2: suggests 6
+      tick 29  settles on 6
+      tick 40  restarts, off for 9 ticks, still settled on 6
+
+    Team 1498-C2C1-2208-7C87
+      tick 20  attempt 1: suggests 1
+      tick 24  clashes on 1 with AB49-ED3D-B4C6-6435, and ranks 1
+      tick 24  attempt 2: suggests 2
+      tick 29  settles on 2
+
+    Team EECA-3115-E23B-C8F1
+      tick 20  attempt 1: suggests 1
+      tick 35  settles on 1
+      tick 79  restarts, off for 1 tick, still settled on 1
+
+    Call numbers
+        1  EECA-3115-E23B-C8F1
+        2  1498-C2C1-2208-7C87
+        3  DDFD-B48A-B9ED-4A21
+        4  AB49-ED3D-B4C6-6435
+        6  E3FA-941B-0521-9325
+
+    5 of 5 teams settled by tick 35. The highest number is 6, and the limit is 9.
+    The run ended at tick 80.
+    Messages: 88 heard (6 of them twice), 26 lost, 18 out of reach.
+
+    """
+  with_tool(() => { expect run_command("") == CommandResult { stdout: expected } })
+}
+
+test "a team can settle by tick 0, and the column of ticks is as wide as the run's end"
+    with scenarios {
+  expected = """
+    Roster of 1: 1 team, 0 on standby, 0 absent. A majority is 1.
+
+    Team B3F2-AF6D-0FC7-10C5
+      tick   0  attempt 1: suggests 1
+      tick   0  settles on 1
+
+    Call numbers
+        1  B3F2-AF6D-0FC7-10C5
+
+    1 of 1 team settled by tick 0. The highest number is 1, and the limit is 1.
+    The run ended at tick 500.
+    Messages: 0 heard (0 of them twice), 0 lost, 0 out of reach.
+
+    """
+  with_tool(() => {
+    expect run_command("--teams 1 --standby 0 --absent 0 --restarts 0 --spread 0 --reconnect 500")
+      == CommandResult { stdout: expected }
+  })
+}
+
+test "the totals say when the last team settled, while another is still waiting" with scenarios {
+  expected = """
+    Roster of 6: 2 teams, 3 on standby, 1 absent. A majority is 4.
+
+    Team 6195-4DCC-47B1-E89D, behind the ridge
+      tick  27  attempt 1: suggests 1
+
+    Team 1230-04EF-8DF5-10E6
+      tick  38  attempt 1: suggests 1
+      tick  59  settles on 1
+
+    Call numbers
+        1  1230-04EF-8DF5-10E6
+        -  6195-4DCC-47B1-E89D  still waiting, with 1 of the 4 radios it needs
+
+    1 of 2 teams settled by tick 59. The highest number is 1, and the limit is 3.
+    The run ended at tick 138.
+    Messages: 7 heard (1 of them twice), 14 lost, 42 out of reach.
+
+    """
+  with_tool(() => {
+    expect run_command("--teams 2 --cut-off 1 --restarts 0 --patience 100")
+      == CommandResult { exit_code: 1, stdout: expected }
+  })
+}
+
+test "if no team settled, the totals give only the run's end" with scenarios {
+  expected = """
+    Roster of 2: 1 team, 0 on standby, 1 absent. A majority is 2.
+
+    Team 853B-5596-4736-4CEA
+      tick  0  attempt 1: suggests 1
+
+    Call numbers
+        -  853B-5596-4736-4CEA  still waiting, with 1 of the 2 radios it needs
+
+    0 of 1 team settled.
+    The run ended at tick 30.
+    Messages: 0 heard (0 of them twice), 2 lost, 1 out of reach.
+
+    """
+  with_tool(() => {
+    expect run_command("--teams 1 --standby 0 --absent 1 --restarts 0 --spread 0 --patience 30")
+      == CommandResult { exit_code: 1, stdout: expected }
+  })
+}
+
+test "a full roster with no teams is run, and ends at once" with scenarios {
+  expected = """
+    Roster of 500: 0 teams, 300 on standby, 200 absent. A majority is 251.
+
+    0 of 0 teams settled.
+    The run ended at tick 0.
+    Messages: 0 heard (0 of them twice), 0 lost, 0 out of reach.
+
+    """
+  with_tool(() => {
+    expect run_command("--teams 0 --standby 300 --absent 200 --restarts 0")
+      == CommandResult { stdout: expected }
   })
 }
 
@@ -98,7 +232,7 @@ test "teams without a majority are reported as waiting, with exit code 1" with s
     outcome = run_command("--teams 2 --standby 1 --absent 3 --spread 0 --restarts 0 --patience 500")
     expect outcome.exit_code == 1
     expect outcome.stdout.count("still waiting, with 3 of the 4 radios it needs\n") == 2
-    expect outcome.stdout.contains("\n0 of 2 teams settled by tick 500.\n")
+    expect outcome.stdout.contains("\n0 of 2 teams settled.\nThe run ended at tick 500.\n")
   })
 }
 

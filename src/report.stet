@@ -78,14 +78,17 @@ fn call_numbers(simulation: Simulation, teams: [Seat]) -> Text {
 fn totals(simulation: Simulation) -> Text {
   team_count = simulation.fleet.team_count()
   numbers = simulation.fleet.radios.filter_map(radio => radio.settled_number())
-  var lines = "{numbers.size.with_commas()} of {team_count.with_noun("team", "teams")} "
-  lines.add("settled by tick {simulation.now}.")
+  var lines = "{numbers.size.with_commas()} of {team_count.with_noun("team", "teams")} settled"
+  if simulation.last_settled_tick() is some(tick) { lines.add(" by tick {tick}") }
+  lines.add(".")
   if numbers.max() is some(highest) {
     lines.add(" The highest number is {highest}, and the limit is {2 * team_count - 1}.")
   }
 
+  lines.add("\nThe run ended at tick {simulation.now}.\n")
+
   traffic = simulation.traffic
-  lines.add("\nMessages: {traffic.heard} heard ({traffic.repeated} of them twice), ")
+  lines.add("Messages: {traffic.heard} heard ({traffic.repeated} of them twice), ")
   lines.add("{traffic.lost} lost, {traffic.missed} out of reach.\n")
   lines
 }

@@ -71,6 +71,11 @@ fn check_call_numbers(simulation: Simulation, lines: [Str]) {
   }
 }
 
+// This goes by the printed histories, as a reader would.
+fn latest_settlement_in(report: Str) -> Int? {
+  report.lines().filter(line => line.contains("settles on")).map(line => numbers_in(line)[0]).max()
+}
+
 // Reads every number back from the report.
 fn check_report(settings: Settings) {
   Settings { teams, standby, absent, .. } = settings
@@ -89,9 +94,10 @@ fn check_report(settings: Settings) {
 
   numbers = simulation.fleet.radios.filter_map(radio => radio.settled_number())
   traffic = simulation.traffic
-  var totals: List<Int> = [numbers.size, teams, simulation.now]
+  var totals: List<Int> = [numbers.size, teams]
+  if latest_settlement_in(report) is some(tick) { totals.push(tick) }
   if numbers.max() is some(highest) { totals.extend([highest, 2 * teams - 1]) }
-  totals.extend([traffic.heard, traffic.repeated, traffic.lost, traffic.missed])
+  totals.extend([simulation.now, traffic.heard, traffic.repeated, traffic.lost, traffic.missed])
   expect numbers_in(sections[teams + 2]) == totals
 }
 

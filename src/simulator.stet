@@ -41,6 +41,10 @@ fn Device.is_on(self, now: Tick) -> Bool {
   @member.role is not :absent and now >= @arrives_at and now >= @off_until
 }
 
+fn Device.settled_tick(self) -> Tick? {
+  @history.filter(entry => entry.event is :settled(_)).map(entry => entry.tick).max()
+}
+
 data Restart { tick: Tick, seat: Seat, downtime: Int }
 
 // What became of the messages that landed. Those that are `missed` were for a radio that was off or
@@ -109,6 +113,23 @@ fn Simulation.last_planned_tick(self) -> Tick {
 }
 
 pub fn Simulation.has_waiting_team(self) -> Bool { @fleet.radios.any(radio => radio.is_waiting()) }
+
+// The tick on which the last team to settle did so. This is none if no team has settled.
+pub fn Simulation.last_settled_tick(self) -> Tick? {
+  claim every device in @devices {
+    every entry in device.history {
+      if entry.event is :settled(_) { result is some(tick) and entry.tick <= tick }
+    }
+  }
+
+  claim if result is some(tick) {
+    any device in @devices {
+      any entry in device.history { entry.event is :settled(_) and entry.tick == tick }
+    }
+  }
+
+  @devices.filter_map(device => device.settled_tick()).max()
+}
 
 fn Simulation.run_tick(edit self) {
   while @planned_restarts.last() is some(next) and next.tick == @now {
