@@ -8,10 +8,15 @@ None.
 2. Once a team has settled, its number never changes, even if its radio restarts.
 3. Every number is at least 1, and below twice the count of teams that have taken part so far.
 4. A team that can't reach a majority of the roster keeps waiting. It doesn't settle or give up.
+   Answers that it gathers in different places add up, so it can settle during a gap in cover.
 5. A team that can keep reaching a majority gets a number in the end.
 6. The tick after "settled by" is that of the latest "settles on" line in the histories.
 7. No run starts with more than 500 radios or 100,000 restarts, and none within those limits is
-   refused for its size. These limits are the simulator's: rules 1 to 5 hold for any roster.
+   refused for its size. In a day, each `off` is a restart. These limits are the simulator's: rules
+   1 to 5 hold for any roster, and on every day, whoever moves or goes home.
+8. A radio that's off sends and hears nothing, and nothing is heard from another place.
+9. A tick of a day's run is in a listed gap exactly when, after that tick's events, no place has a
+   majority of the roster switched on.
 
 ## Other rules
 - A team takes part from its first suggestion. A radio on standby counts toward a majority, but asks
@@ -21,17 +26,35 @@ None.
 - A restart loses a radio's memory, and keeps its disk. A radio whose disk is wiped must not rejoin
   under the same identifier, since others rely on what it told them.
 - A majority is over half of the whole roster, including absent radios. A team counts itself.
-- A team's radio is off until it arrives. It goes on answering others after it settles.
-- The simulator makes up 64-bit identifiers from the seed.
-- A message takes 3 ticks on average, and may overtake others. One that lands while its receiver is
-  off or out of range is gone, and is counted as "out of reach".
+- A team goes on answering others after it settles.
+- Without `--steady`, a message takes 3 ticks on average, and may overtake others.
+- A message that lands while its receiver is off or out of range is gone, and is counted as "out of
+  reach", unless `--loss` took it first.
+- With `--steady`, a repeated message is heard twice in a row. If hearing a post starts a team's
+  next attempt, its new posts go out before its reply.
 - A waiting team posts again every 12 ticks, to the radios that haven't answered this attempt.
+- After a restart, a waiting team keeps its suggestion, and gathers its majority again as soon as
+  it's back on.
+- Histories are printed in order of arrival or of asking, and then the call numbers in order, with
+  teams that have none last. What happens to a radio on standby isn't printed.
+
+Without `--day`:
+- The simulator makes up 64-bit identifiers from the seed. A team's radio is off until it arrives.
 - A restart can hit any radio that has turned up, until 40 ticks after `--spread`, and leaves it off
-  for 1 to 20 ticks. A waiting team keeps its suggestion, and gathers its majority again as soon
-  as it's back on. Restarts of radios on standby aren't printed.
+  for 1 to 20 ticks.
 - A restart can hit a radio that's still off, and never brings it back sooner. Each restart's line
   says how long the radio is off from then.
 - A run ends when every arrival, restart and reconnection has happened and no team is waiting, or
   else `--patience` ticks after the last of those. That ends only the watching: no radio gives up.
-- Histories are printed in order of arrival, and then the call numbers in order, with waiting teams
-  last.
+
+With `--day`:
+- Teams that ask in the same tick post, and are printed, in the file's order.
+- A waiting team that switches on is due in that tick, so it posts after the messages have landed.
+- What a radio sent before it switched off still lands, and reaches the place where it is by then.
+- A radio that's on for only part of one tick's events is on standby, though it gives no cover.
+- A move to the place where a radio already is counts as an event, and is printed.
+- A file with no events, or with no radios either, is a day that ends at tick 0.
+- A tick is digits alone, and may have leading zeros. `radio` and the events' words are in lower
+  case, and any of them can also be a name or a place.
+- Lines end with LF or CR LF, and white space is ASCII's. A comment can hold any bytes, and a
+  byte-order mark at the start is ignored.
