@@ -134,6 +134,16 @@ pub fn Fleet.discard(edit self, index: Size) {
   _ = @air.swap_remove(index)
 }
 
+// The other messages keep their order.
+pub fn Fleet.discard_first(edit self, count: Size) {
+  require count <= @air.size
+  claim terminates
+  claim never panics
+  claim @radios == old @radios and @air == (old @air)[count..]
+
+  @air.remove_range(0, count)
+}
+
 // A crash in the middle of a step needs no call of its own. Before the save, it's the same as
 // losing the message that came in. After it, it's the same as losing those that went out.
 pub fn Fleet.restart(edit self, seat: Seat) {

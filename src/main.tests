@@ -338,3 +338,35 @@ test "a roster of exactly 500 is run" with scenarios {
     expect outcome.exit_code == 0 and outcome.stdout.starts_with("Roster of 500: 5 teams,")
   })
 }
+
+test "with --steady, every exchange takes 6 ticks" with scenarios {
+  expected = """
+    Roster of 2: 2 teams, 0 on standby, 0 absent. A majority is 2.
+
+    Team 853B-5596-4736-4CEA
+      tick  0  attempt 1: suggests 1
+      tick  6  clashes on 1 with 92F8-9756-082A-4514, and ranks 1
+      tick  6  attempt 2: suggests 2
+      tick 12  settles on 2
+
+    Team 92F8-9756-082A-4514
+      tick  0  attempt 1: suggests 1
+      tick  6  clashes on 1 with 853B-5596-4736-4CEA, and ranks 2
+      tick  6  attempt 2: suggests 3
+      tick 12  settles on 3
+
+    Call numbers
+        2  853B-5596-4736-4CEA
+        3  92F8-9756-082A-4514
+
+    2 of 2 teams settled by tick 12. The highest number is 3, and the limit is 3.
+    The run ended at tick 12.
+    Messages: 8 heard (0 of them twice), 0 lost, 0 out of reach.
+
+    """
+  with_tool(() => {
+    roster = "--teams 2 --standby 0 --absent 0 --spread 0 --restarts 0"
+    expect run_command("{roster} --steady --loss 0 --repeats 0")
+      == CommandResult { stdout: expected }
+  })
+}

@@ -18,6 +18,7 @@ pub data Settings {
   reconnect: Size? = none,  // the tick from which those teams are in range of the rest
   patience: Size = 10_000,  // ticks to watch waiting teams for, once nothing else is planned
   seed: Int = 1,            // the same seed and options give the same run
+  steady: Bool = false,     // every message takes exactly 3 ticks, and they land in the order sent
 }
   where teams + standby + absent <= 500,
     "--teams, --standby and --absent add up to more than 500 radios",

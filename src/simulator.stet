@@ -8,6 +8,7 @@ import ./roster { Member }
 import ./settings { Percent, Settings }
 
 // A message has one chance in this many of landing on each tick, so messages overtake each other.
+// In a steady run, it takes exactly this many ticks.
 const mean_delay = 3
 
 // A waiting team posts again after this many ticks, which is two round trips on average.
@@ -57,6 +58,7 @@ pub type Simulation {
   pub readonly traffic: Traffic = Traffic {},
   pub readonly now: Tick = 0,
   planned_restarts: List<Restart>,  // The next one is last.
+  landing_ticks: List<Tick> = [],   // In a steady run, there's one for each message in the air.
   settings: Settings,
   rng: random.Rng,
 }
@@ -137,14 +139,13 @@ fn Simulation.run_tick(edit self) {
     _ = @planned_restarts.pop()
   }
 
-  // Going backward, a discard can only move a message that has had its turn, or was sent just now.
-  for index in reverse 0..@fleet.air.size {
-    if @rng.below(mean_delay) == 0 { @land(index) }
-  }
+  if @settings.steady { @land_in_order() } else { @land_at_random() }
 
   for seat in 0..@devices.size {
     if @devices[seat].member.role is :team and @devices[seat].is_on(@now) { @run_team(seat) }
   }
+
+  if @settings.steady { @landing_ticks.grow_to(@fleet.air.size, @now + mean_delay) }
 }
 
 fn Simulation.restart(edit self, seat: Seat, downtime: Int) {
@@ -169,7 +170,27 @@ fn Simulation.run_team(edit self, seat: Seat) {
   }
 }
 
+// Nothing reorders the air in a steady run, so the messages that are due are at its front.
+fn Simulation.land_in_order(edit self) {
+  due = @landing_ticks.partition_point(tick => tick <= @now)
+  for index in 0..due { @try_to_deliver(index) }
+  @fleet.discard_first(due)
+  @landing_ticks.remove_range(0, due)
+}
+
+fn Simulation.land_at_random(edit self) {
+  // Going backward, a discard can only move a message that has had its turn, or was sent just now.
+  for index in reverse 0..@fleet.air.size {
+    if @rng.below(mean_delay) == 0 { @land(index) }
+  }
+}
+
 fn Simulation.land(edit self, index: Size) {
+  @try_to_deliver(index)
+  @fleet.discard(index)
+}
+
+fn Simulation.try_to_deliver(edit self, index: Size) {
   if @happens(@settings.loss) {
     @traffic.lost += 1
   } else if not @can_reach(@fleet.air[index].from, @fleet.air[index].to) {
@@ -183,8 +204,6 @@ fn Simulation.land(edit self, index: Size) {
 
     @traffic.heard += 1
   }
-
-  @fleet.discard(index)
 }
 
 fn Simulation.can_reach(self, from: Seat, to: Seat) -> Bool {

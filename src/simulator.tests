@@ -58,11 +58,22 @@ test "with a majority every team gets its own number, and without one none does"
   repeats: Percent,
   restarts: Restarts,
   seed: Int,
+  steady: Bool,
 ) {
   has_majority = teams + standby > absent
   patience = if has_majority { 100_000 } else { 300 }
-  simulation =
-    run(Settings { teams, standby, absent, spread, loss, repeats, restarts, patience, seed })
+  simulation = run(Settings {
+    teams,
+    standby,
+    absent,
+    spread,
+    loss,
+    repeats,
+    restarts,
+    patience,
+    seed,
+    steady,
+  })
 
   expect Set.of(simulation.numbers()).size == if has_majority { teams } else { 0 }
   for seat in 0..simulation.devices.size { simulation.check_history(seat) }
@@ -230,6 +241,44 @@ test "a message takes 3 ticks on average, and some take much longer than others"
   watch_ticks(Settings { ..settings, patience: 8 }, (_, later) => in_air.push(later.fleet.air.size))
   expect in_air[0] == 300
   expect 176 <= in_air[1] <= 224 and 108 <= in_air[2] <= 159 and 2 <= in_air[8] <= 21
+}
+
+test "in a steady run, a tick lands just the messages that were sent 3 ticks before" (
+  teams: Few,
+  loss: Loss,
+  repeats: Percent,
+  restarts: Restarts,
+  seed: Int,
+) {
+  settings = Settings { teams, loss, repeats, restarts, patience: 30, seed, steady: true }
+  var sent: List<Int> = [0, 0, 0]
+  watch_ticks(settings, (earlier, later) => {
+    landed = sent[sent.size - 3]
+    sent.push(later.messages_sent() - earlier.messages_sent())
+    expect later.fleet.air.size == sent.last_items(3).sum()
+
+    still_flying = earlier.fleet.air[landed..]
+    expect later.fleet.air[..still_flying.size] == still_flying
+  })
+}
+
+test "in a steady run, teams post in order of identifier, and replies follow in that order" {
+  settings = Settings { teams: 3, standby: 0, absent: 0, spread: 0, restarts: 0, steady: true }
+  var routes = List<List<(Seat, Seat)>>()
+  watch_ticks(Settings { ..settings, loss: 0, repeats: 0, seed: each(0..5) }, (_, later) => {
+    routes.push(later.fleet.air.map(message => (message.from, message.to)))
+  })
+
+  expect routes[0] == [(0, 1), (0, 2), (1, 0), (1, 2), (2, 0), (2, 1)]
+  expect routes[3] == [(1, 0), (2, 0), (0, 1), (2, 1), (0, 2), (1, 2)]
+}
+
+// With no randomness left, teams that once fell into step could clash forever.
+test "in a steady run with no faults, teams that arrive close together all settle" {
+  settings = Settings { teams: each(2..=6), standby: each(0, 2), absent: 1, spread: each(0, 2, 6) }
+  simulation =
+    run(Settings { ..settings, loss: 0, repeats: 0, restarts: 0, seed: each(0..4), steady: true })
+  expect Set.of(simulation.numbers()).size == settings.teams
 }
 
 test "until the reconnection, no radio learns anything from across the ridge" (
