@@ -93,11 +93,4 @@ fn totals(simulation: Simulation) -> Text {
   lines
 }
 
-fn name(simulation: Simulation, seat: Seat) -> Text { id_text(simulation.devices[seat].member.id) }
-
-fn id_text(id: u64) -> Text {
-  digits = id.hex(16).upper_ascii()
-  "{digits[..4]}-{digits[4..8]}-{digits[8..12]}-{digits[12..]}"
-}
-
-expect id_text(0x00ab_1234_5678_9def) == "00AB-1234-5678-9DEF"
+fn name(simulation: Simulation, seat: Seat) -> Text { simulation.devices[seat].member.name }

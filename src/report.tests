@@ -1,4 +1,5 @@
 import ./board { Suggestion }
+import ./roster { id_text }
 import ./settings { Settings }
 import ./simulator { Entry }
 

@@ -1,0 +1,132 @@
+// Reads the file for --day, which has a roster and then what each radio does and when.
+import ./board { Seat }
+import ./roster { Member }
+
+const last_tick = 1_000_000
+const max_name_size = 20
+
+pub type Action = on | off | asks | moves(place: Text)
+
+pub data Step { tick: Int, seat: Seat, action: Action }
+
+pub table Mistake | message: LogLine {
+  bad_radio       | "expected radio NAME IDENTIFIER"
+  bad_event       | "expected TICK NAME, and then on, off, asks or moves PLACE"
+  bad_start       | "expected the word radio, or a tick from 0 to 1,000,000"
+  bad_name        | "a name has to be 1 to 20 ASCII letters, digits or hyphens"
+  bad_place       | "a place has to be 1 to 20 ASCII letters, digits or hyphens"
+  bad_id          | "an identifier has to be written like 00AB-1234-5678-9DEF"
+  late_radio      | "the roster has to come before the events"
+  repeated_name   | "this name is already on the roster"
+  repeated_id     | "this identifier is already on the roster"
+  too_many_radios | "the roster has more than 500 radios"
+  earlier_tick    | "this tick is earlier than the last event's"
+  unknown_name    | "this name isn't on the roster"
+  already_on      | "this radio is already on"
+  already_off     | "this radio is already off"
+  asks_while_off  | "a radio can't ask while it's off"
+  asks_again      | "this team has already asked"
+  too_many_offs   | "radios switch off more than 100,000 times"
+}
+
+pub data WrongLine { number: Int, mistake: Mistake }
+
+// The lines that have been read so far.
+pub type Day {
+  pub readonly members: List<Member> = [],  // by seat, so in order of identifier
+  pub readonly steps: List<Step> = [],
+  seats: Map<Text, Seat> = Map(),
+  switched_on: Set<Seat> = Set(),
+  off_count: Int = 0,
+  line_count: Int = 0,
+}
+  claim @members.size <= 500
+  claim @steps.count(step => step.action is :off) == @off_count <= 100_000
+
+pub fn Day.new() -> Day { Day {} }
+
+// This takes bytes, since a comment needn't be UTF-8.
+pub fn Day.add_line(edit self, line: [u8]) {
+  @line_count += 1
+  (content, _) = line.cut('#')
+  words = content.words().list()
+  first = words.first() else return
+
+  (if first == "radio" { @add_radio(words) } else { @add_step(words) }) catch mistake {
+    fail WrongLine { number: @line_count, mistake }
+  }
+}
+
+fn Day.add_radio(edit self, words: [[u8]]) {
+  if not @steps.is_empty() { fail Mistake.late_radio }
+
+  [_, name_word, id_word] = words else fail Mistake.bad_radio
+  name = parse_name(name_word) else fail Mistake.bad_name
+  id = parse_id(id_word) else fail Mistake.bad_id
+  if @seats.has(name) { fail Mistake.repeated_name }
+  if @members.any(member => member.id == id) { fail Mistake.repeated_id }
+  if @members.size == 500 { fail Mistake.too_many_radios }
+
+  // This moves other radios to later seats, which is safe because no step refers to one yet.
+  @members.insert(@members.count(member => member.id < id), Member { id, name, role: :absent })
+  for seat, member in @members { @seats[member.name] = seat }
+}
+
+fn Day.add_step(edit self, words: [[u8]]) {
+  tick = words[0].parse_digits_max(10, last_tick) else fail Mistake.bad_start
+  action: Action = match words {
+    [_, _, "on"] => :on
+    [_, _, "off"] => :off
+    [_, _, "asks"] => :asks
+    [_, _, "moves", place] => :moves(parse_name(place) else fail Mistake.bad_place)
+    else => fail Mistake.bad_event
+  }
+
+  name = parse_name(words[1]) else fail Mistake.bad_name
+  seat = @seats.get(name) else fail Mistake.unknown_name
+  if @steps.last() is some(previous) and tick < previous.tick { fail Mistake.earlier_tick }
+  if @mistake_in(seat, action) is some(mistake) { fail mistake }
+
+  match action {
+    :on => {
+      @switched_on.add(seat)
+      if @members[seat].role is :absent { @members[seat].role = :standby }
+    }
+    :off => {
+      _ = @switched_on.swap_remove(seat)
+      @off_count += 1
+    }
+    :asks => @members[seat].role = :team
+    :moves(_) => {}
+  }
+
+  @steps.push(Step { tick, seat, action })
+}
+
+// Says why this can't be the day's next step, if it can't.
+fn Day.mistake_in(self, seat: Seat, action: Action) -> Mistake? {
+  is_on = @switched_on.has(seat)
+  match action {
+    :on if is_on => :already_on
+    :off if not is_on => :already_off
+    :off if @off_count == 100_000 => :too_many_offs
+    :asks if not is_on => :asks_while_off
+    :asks if @members[seat].role is :team => :asks_again
+    else => none
+  }
+}
+
+// Places are written in the same way as names.
+fn parse_name(word: [u8]) -> Str? {
+  is_plain = word.all(byte => byte.is_letter() or byte.is_digit() or byte == '-')
+  if is_plain and word.size <= max_name_size { word.utf8() } else { none }
+}
+
+fn parse_id(word: [u8]) -> u64? {
+  groups = word.split('-').list()
+  if groups.size != 4 or groups.any(group => group.size != 4) { return none }
+
+  var id: u64 = 0
+  for group in groups { id = id * 0x10000 + u64(try group.parse_digits(16)) }
+  id
+}
