@@ -1,5 +1,5 @@
 // These tests run the real main on a simulated machine.
-import server/scenarios { CommandResult, run_command }
+import server/scenarios { CommandResult, run_command, write_file }
 
 fn with_tool(scene: fn()) { scenarios.run(main, autostart: false, scene) }
 
@@ -368,5 +368,241 @@ test "with --steady, every exchange takes 6 ticks" with scenarios {
     roster = "--teams 2 --standby 0 --absent 0 --spread 0 --restarts 0"
     expect run_command("{roster} --steady --loss 0 --repeats 0")
       == CommandResult { stdout: expected }
+  })
+}
+
+fn run_day(file: [u8], options: Str = "--steady --loss 0 --repeats 0") -> CommandResult {
+  write_file("day.txt", file)
+  run_command("--day day.txt {options}")
+}
+
+test "the evening crew gets a number once someone is called back" with scenarios {
+  file = """
+    # The morning crew goes home before the evening crew comes.
+    radio Truck 00AB-1234-5678-9DEF
+    radio Maple 7c01-0000-0000-0002
+    radio Oak   7B00-0000-0000-0003
+    radio Birch F000-0000-0000-0004
+    radio Spare 9000-0000-0000-0005
+
+    0 Truck on
+    5 Maple on
+    5 Maple asks
+    5 Oak on
+    5 Oak asks
+    40 Maple off
+    50 Oak off
+    60 Birch on
+    60 Birch asks
+    90 Maple on   # called back
+
+    """
+  expected = """
+    Roster of 5: 3 teams, 1 on standby, 1 absent. A majority is 3.
+
+    Team Maple
+      tick   5  switches on
+      tick   5  attempt 1: suggests 1
+      tick  11  clashes on 1 with Oak, and ranks 2
+      tick  11  attempt 2: suggests 3
+      tick  17  settles on 3
+      tick  40  switches off
+      tick  90  switches on
+
+    Team Oak
+      tick   5  switches on
+      tick   5  attempt 1: suggests 1
+      tick  11  clashes on 1 with Maple, and ranks 1
+      tick  11  attempt 2: suggests 2
+      tick  17  settles on 2
+      tick  50  switches off
+
+    Team Birch
+      tick  60  switches on
+      tick  60  attempt 1: suggests 1
+      tick 102  settles on 1
+
+    Call numbers
+        1  Birch
+        2  Oak
+        3  Maple
+
+    3 of 3 teams settled by tick 102. The highest number is 3, and the limit is 5.
+    The run ended at tick 102.
+    Messages: 20 heard (0 of them twice), 0 lost, 19 out of reach.
+
+    """
+  with_tool(() => { expect run_day(file) == CommandResult { stdout: expected } })
+}
+
+test "answers from different places add up" with scenarios {
+  file = """
+    radio Truck 0000-0000-0000-0001
+    radio Depot 0000-0000-0000-0002
+    radio Scout 0000-0000-0000-0003
+    radio Spare-1 0000-0000-0000-0004
+    radio Spare-2 0000-0000-0000-0005
+    0 Depot moves quarry
+    0 Depot on
+    0 Truck on
+    0 Scout on
+    0 Scout asks
+    10 Scout moves quarry
+
+    """
+  expected = """
+    Roster of 5: 1 team, 2 on standby, 2 absent. A majority is 3.
+
+    Team Scout
+      tick  0  switches on
+      tick  0  attempt 1: suggests 1
+      tick 10  moves to quarry
+      tick 18  settles on 1
+
+    Call numbers
+        1  Scout
+
+    1 of 1 team settled by tick 18. The highest number is 1, and the limit is 1.
+    The run ended at tick 18.
+    Messages: 4 heard (0 of them twice), 0 lost, 5 out of reach.
+
+    """
+  with_tool(() => { expect run_day(file) == CommandResult { stdout: expected } })
+}
+
+test "a team that switches off forgets who has answered" with scenarios {
+  file = """
+    radio Truck 0000-0000-0000-0001
+    radio Depot 0000-0000-0000-0002
+    radio Scout 0000-0000-0000-0003
+    radio Spare-1 0000-0000-0000-0004
+    radio Spare-2 0000-0000-0000-0005
+    0 Depot moves quarry
+    0 Depot on
+    0 Truck on
+    0 Scout on
+    0 Scout asks
+    8 Scout off
+    9 Scout moves quarry
+    10 Scout on
+
+    """
+  expected = """
+    Roster of 5: 1 team, 2 on standby, 2 absent. A majority is 3.
+
+    Team Scout
+      tick  0  switches on
+      tick  0  attempt 1: suggests 1
+      tick  8  switches off
+      tick  9  moves to quarry
+      tick 10  switches on
+
+    Call numbers
+        -  Scout  still waiting, with 2 of the 3 radios it needs
+
+    0 of 1 team settled.
+    The run ended at tick 40.
+    Messages: 4 heard (0 of them twice), 0 lost, 12 out of reach.
+
+    """
+  with_tool(() => {
+    expect run_day(file, "--steady --loss 0 --repeats 0 --patience 30")
+      == CommandResult { exit_code: 1, stdout: expected }
+  })
+}
+
+test "a post lands after its sender has gone home without a number" with scenarios {
+  file = """
+    radio Ash 0000-0000-0000-000A
+    radio Elm 0000-0000-0000-000B
+    radio Fir 0000-0000-0000-000C
+    0 Ash on
+    0 Elm on
+    0 Ash asks
+    2 Ash off
+    3 Fir on
+    20 Elm asks
+
+    """
+  expected = """
+    Roster of 3: 2 teams, 1 on standby, 0 absent. A majority is 2.
+
+    Team Ash
+      tick  0  switches on
+      tick  0  attempt 1: suggests 1
+      tick  2  switches off
+
+    Team Elm
+      tick  0  switches on
+      tick 20  attempt 1: suggests 3
+      tick 26  settles on 3
+
+    Call numbers
+        3  Elm
+        -  Ash  switched off without a number
+
+    1 of 2 teams settled by tick 26. The highest number is 3, and the limit is 3.
+    The run ended at tick 26.
+    Messages: 4 heard (0 of them twice), 0 lost, 3 out of reach.
+
+    """
+  with_tool(() => {
+    expect run_day(file) == CommandResult { exit_code: 1, stdout: expected }
+  })
+}
+
+test "a wrong day is refused with its first wrong line, counting blank ones" with scenarios {
+  repeated = """
+    # Our radios
+    radio Truck 00AB-1234-5678-9DEF
+
+    radio Maple 00ab-1234-5678-9def
+    0 Nobody on
+
+    """
+  asks_while_off = """
+    radio Maple 7C01-0000-0000-0002
+    0 Maple on
+    9 Maple off
+    9 Maple moves quarry
+    9 Maple asks
+
+    """
+  with_tool(() => {
+    expect run_day(repeated, "") == CommandResult {
+      exit_code: 2,
+      stderr: "callsigns: line 4: this identifier is already on the roster\n",
+    }
+
+    expect run_day(asks_while_off, "") == CommandResult {
+      exit_code: 2,
+      stderr: "callsigns: line 5: a radio can't ask while it's off\n",
+    }
+  })
+}
+
+test "a day that can't be read is refused" with scenarios {
+  with_tool(() => {
+    expect run_command("--day missing.txt") == CommandResult {
+      exit_code: 2,
+      stderr: "callsigns: \"missing.txt\": no such file or folder\n",
+    }
+  })
+}
+
+test "a day that was saved on Windows is the same day" with scenarios {
+  file = "radio Ash 0000-0000-0000-000A\n0 Ash on\n0 Ash asks"
+  with_tool(() => {
+    plain = run_day(file)
+    expect plain.exit_code == 0 and plain.stdout.contains("\n    1  Ash\n")
+    expect run_day("\u{feff}" + file.replace("\n", "\r\n")) == plain
+  })
+}
+
+test "--help describes --day and --steady" with scenarios {
+  with_tool(() => {
+    help = run_command("--help").stdout
+    expect help.contains("--day FILE") and help.contains("TICK NAME moves PLACE")
+    expect help.contains("--steady") and help.contains("exactly 3 ticks")
   })
 }

@@ -5,13 +5,7 @@ import ./roster { Role }
 import ./simulator { Event, Simulation }
 
 pub fn text(simulation: Simulation) -> Text {
-  var teams = List<Seat>()
-  for seat, device in simulation.devices {
-    if device.member.role is :team { teams.push(seat) }
-  }
-
-  teams.sort_by(seat => simulation.devices[seat].arrives_at)
-
+  teams = simulation.teams
   var sections: List<Text> = [heading(simulation)]
   for seat in teams { sections.push(history(simulation, seat)) }
   if not teams.is_empty() { sections.push(call_numbers(simulation, teams)) }
@@ -56,6 +50,9 @@ fn describe(simulation: Simulation, event: Event) -> Text {
       state = if kept.is_settled { "settled on" } else { "suggesting" }
       "restarts, off for {downtime.with_noun("tick", "ticks")}, still {state} {kept.number}"
     }
+    :switched_on => "switches on"
+    :switched_off => "switches off"
+    :moved(place) => "moves to {place}"
   }
 }
 
@@ -66,6 +63,8 @@ fn call_numbers(simulation: Simulation, teams: [Seat]) -> Text {
   for seat in teams.sorted_by(seat => radios[seat].settled_number() else Int.max_value()) {
     if radios[seat].settled_number() is some(number) {
       lines.add("  {"{number}".pad_start(3)}  {name(simulation, seat)}\n")
+    } else if not simulation.devices[seat].is_on(simulation.now) {
+      lines.add("    -  {name(simulation, seat)}  switched off without a number\n")
     } else {
       reached = "{radios[seat].witness_count()} of the {majority_of(radios.size)}"
       lines.add("    -  {name(simulation, seat)}  still waiting, with {reached} radios it needs\n")

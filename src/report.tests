@@ -20,6 +20,7 @@ fn numbers_of(entry: Entry) -> List<Int> {
     :clashed(number, rivals, rank) => [entry.tick, number, rivals.size, rank]
     :settled(number) => [entry.tick, number]
     :restarted(downtime, kept) => [entry.tick, downtime, kept.number]
+    :switched_on | :switched_off | :moved(_) => [entry.tick]
   }
 }
 

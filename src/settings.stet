@@ -1,4 +1,4 @@
-// What a simulation is asked to do. The comments on Settings become the text of --help.
+// What a simulation is asked to do. The comments on Options and Settings become the text of --help.
 import cli
 
 pub type Percent = Int where 0 <= it <= 100
@@ -6,6 +6,15 @@ pub type Percent = Int where 0 <= it <= 100
 // Simulates volunteer teams' radios picking short call numbers without a leader.
 // A roster has at most 500 radios, which is --teams, --standby and --absent together.
 // A run has at most 100,000 restarts.
+// A day's file has a line "radio NAME 00AB-1234-5678-9DEF" for each radio, and then its events in
+// order, as "TICK NAME on", "TICK NAME off", "TICK NAME asks" or "TICK NAME moves PLACE".
+pub data Options {
+  settings: Settings,
+  day: cli.File?,  // take the roster and the events from this file, and not from the seed
+}
+
+pub Options is cli.Cli { day as "--day FILE" }
+
 pub data Settings {
   teams: Size = 5,          // teams that turn out and ask for a number
   standby: Size = 3,        // radios that answer from the start, but ask for no number
@@ -27,8 +36,8 @@ pub data Settings {
 
 pub Settings is cli.Cli
 
-pub fn from_command_line() -> Settings {
-  cli.read<Settings>("callsigns") catch e { fail with_limit_named(e) }
+pub fn from_command_line() -> Options {
+  cli.read<Options>("callsigns") catch e { fail with_limit_named(e) }
 }
 
 // A figure that's too large for a Size is refused before the limits above are checked, in words

@@ -3,6 +3,7 @@
 // methods.
 import random
 import ./board { CallNumber, Seat, Suggestion }
+import ./day { Action, Day }
 import ./fleet { Fleet }
 import ./roster { Member }
 import ./settings { Percent, Settings }
@@ -22,23 +23,30 @@ const max_downtime = 20
 
 pub type Tick = Int
 
+// A radio that's switched off is off until this tick, which no run reaches.
+const until_switched_on = Int.max_value()
+
 pub type Event =
   | suggested(Suggestion)
   | clashed(number: CallNumber, rivals: List<Seat>, rank: Int)
   | settled(CallNumber)
   | restarted(downtime: Int, kept: Suggestion)
+  | switched_on
+  | switched_off
+  | moved(place: Text)
 
 pub data Entry { tick: Tick, event: Event }
 
 pub data Device {
   member: Member,
-  arrives_at: Tick,
+  arrives_at: Tick = 0,
+  place: Text = "base",
   off_until: Tick = 0,
   reposts_at: Tick = 0,
   history: List<Entry> = [],
 }
 
-fn Device.is_on(self, now: Tick) -> Bool {
+pub fn Device.is_on(self, now: Tick) -> Bool {
   @member.role is not :absent and now >= @arrives_at and now >= @off_until
 }
 
@@ -54,11 +62,14 @@ pub data Traffic { heard: Int = 0, repeated: Int = 0, lost: Int = 0, missed: Int
 
 pub type Simulation {
   pub readonly fleet: Fleet,
-  pub readonly devices: List<Device>,  // by seat
+  pub readonly devices: List<Device>,   // by seat
+  pub readonly teams: List<Seat> = [],  // in the order that they asked
   pub readonly traffic: Traffic = Traffic {},
   pub readonly now: Tick = 0,
-  planned_restarts: List<Restart>,  // The next one is last.
-  landing_ticks: List<Tick> = [],   // In a steady run, there's one for each message in the air.
+  day: Day? = none,
+  steps_taken: Size = 0,
+  planned_restarts: List<Restart> = [],  // The next one is last.
+  landing_ticks: List<Tick> = [],  // In a steady run, there's one for each message in the air.
   settings: Settings,
   rng: random.Rng,
 }
@@ -66,13 +77,19 @@ pub type Simulation {
   claim @devices.size == @fleet.radios.size <= 500
   claim @planned_restarts.size <= 100_000
 
-// Runs until all that's planned has happened and no team is waiting, or else patience runs out.
-pub fn run(settings: Settings) -> Simulation {
-  var simulation = Simulation(settings)
+// Runs until all that's planned has happened and no team that's on is waiting, or else patience
+// runs out. Without a day, the roster and the plan are drawn from the seed.
+pub fn run(settings: Settings, take day: Day? = none) -> Simulation {
+  var simulation = if take day is some(given) {
+    Simulation.of_day(given, settings)
+  } else {
+    Simulation(settings)
+  }
+
   last_planned = simulation.last_planned_tick()
   loop {
     simulation.run_tick()
-    if simulation.now >= last_planned and not simulation.has_waiting_team() { break }
+    if simulation.now >= last_planned and not simulation.has_waiting_team_on() { break }
     if simulation.now >= last_planned + settings.patience { break }
     simulation.now += 1
   }
@@ -92,6 +109,11 @@ fn Simulation.new(settings: Settings) -> Simulation {
   Simulation { fleet: Fleet(members.size), devices, planned_restarts, settings, rng }
 }
 
+fn Simulation.of_day(take day: Day, settings: Settings) -> Simulation {
+  devices = day.members.map(member => Device { member, off_until: until_switched_on })
+  Simulation { fleet: Fleet(devices.size), devices, day, settings, rng: random.new(settings.seed) }
+}
+
 fn plan_restarts(devices: [Device], settings: Settings, edit rng: random.Rng) -> List<Restart> {
   var present = List<Seat>(), restarts = List<Restart>()
   for seat, device in devices {
@@ -109,12 +131,18 @@ fn plan_restarts(devices: [Device], settings: Settings, edit rng: random.Rng) ->
 }
 
 fn Simulation.last_planned_tick(self) -> Tick {
+  if @day is some(day) { return day.steps.last()?.tick else 0 }
+
   arrivals = @devices.map(device => device.arrives_at)
   recoveries = @planned_restarts.map(restart => restart.tick + restart.downtime)
   max((arrivals + recoveries).max() else 0, @settings.reconnect else 0)
 }
 
 pub fn Simulation.has_waiting_team(self) -> Bool { @fleet.radios.any(radio => radio.is_waiting()) }
+
+fn Simulation.has_waiting_team_on(self) -> Bool {
+  @fleet.radios.any(radio => radio.is_waiting() and @devices[radio.seat].is_on(@now))
+}
 
 // The tick on which the last team to settle did so. This is none if no team has settled.
 pub fn Simulation.last_settled_tick(self) -> Tick? {
@@ -134,6 +162,11 @@ pub fn Simulation.last_settled_tick(self) -> Tick? {
 }
 
 fn Simulation.run_tick(edit self) {
+  while @day is some(day) and day.steps.get(@steps_taken) is some(next) and next.tick == @now {
+    @act(next.seat, next.action)
+    @steps_taken += 1
+  }
+
   while @planned_restarts.last() is some(next) and next.tick == @now {
     @restart(next.seat, next.downtime)
     _ = @planned_restarts.pop()
@@ -146,6 +179,32 @@ fn Simulation.run_tick(edit self) {
   }
 
   if @settings.steady { @landing_ticks.grow_to(@fleet.air.size, @now + mean_delay) }
+}
+
+fn Simulation.act(edit self, seat: Seat, action: Action) {
+  match action {
+    :on => {
+      @devices[seat].off_until = @now
+      @devices[seat].reposts_at = @now
+      @record(seat, :switched_on)
+    }
+    :off => {
+      @fleet.restart(seat)
+      @devices[seat].off_until = until_switched_on
+      @record(seat, :switched_off)
+    }
+    :asks => @join(seat)
+    :moves(place) => {
+      @devices[seat].place = place
+      @record(seat, :moved(place))
+    }
+  }
+}
+
+fn Simulation.join(edit self, seat: Seat) {
+  @fleet.join(seat)
+  @teams.push(seat)
+  @record_progress(seat, none)
 }
 
 fn Simulation.restart(edit self, seat: Seat, downtime: Int) {
@@ -162,8 +221,7 @@ fn Simulation.restart(edit self, seat: Seat, downtime: Int) {
 
 fn Simulation.run_team(edit self, seat: Seat) {
   if @fleet.radios[seat].suggestion() is none {
-    @fleet.join(seat)
-    @record_progress(seat, none)
+    if @day is none { @join(seat) }  // In a day, it asks when the file says so.
   } else if @now >= @devices[seat].reposts_at {
     @fleet.repost(seat)
     @devices[seat].reposts_at = @now + repost_interval
@@ -209,7 +267,8 @@ fn Simulation.try_to_deliver(edit self, index: Size) {
 fn Simulation.can_reach(self, from: Seat, to: Seat) -> Bool {
   is_reconnected = @settings.reconnect is some(tick) and @now >= tick
   is_on_same_side = @devices[from].member.is_cut_off == @devices[to].member.is_cut_off
-  @devices[to].is_on(@now) and (is_on_same_side or is_reconnected)
+  is_at_same_place = @devices[from].place == @devices[to].place
+  @devices[to].is_on(@now) and is_at_same_place and (is_on_same_side or is_reconnected)
 }
 
 fn Simulation.happens(edit self, chance: Percent) -> Bool { @rng.below(100) < chance }

@@ -34,6 +34,7 @@ fn Simulation.check_history(self, seat: Seat) {
         expect kept.attempt == attempts
         expect kept.number == if kept.is_settled { settled } else { trying }
       }
+      :switched_on | :switched_off | :moved(_) => expect @day is not none
     }
   }
 
