@@ -606,3 +606,35 @@ test "--help describes --day and --steady" with scenarios {
     expect help.contains("--steady") and help.contains("exactly 3 ticks")
   })
 }
+
+test "with a day, a setting that it replaces is refused by name, whatever its value"
+    with scenarios {
+  (option, default) = each(
+    ("--teams", 5),
+    ("--standby", 3),
+    ("--absent", 1),
+    ("--spread", 40),
+    ("--restarts", 3),
+    ("--cut-off", 0),
+    ("--reconnect", 0),
+  )
+  refusal = CommandResult {
+    exit_code: 2,
+    stderr: "callsigns: {option} can't be used with --day (see --help)\n",
+  }
+
+  with_tool(() => {
+    file = "radio Maple 7C01-0000-0000-0002\n0 Maple on\n0 Maple asks\n"
+    for value in [default, -1, 1_000_000] {
+      expect run_day(file, "{option} {value}") == refusal
+      expect run_command("{option}={value} --day=day.txt") == refusal
+    }
+  })
+}
+
+test "a day takes the other settings, and its file can be named like an option" with scenarios {
+  with_tool(() => {
+    write_file("--teams", "")
+    expect run_command("--day=--teams --loss 1 --repeats 1 --seed 2 --patience 1").exit_code == 0
+  })
+}

@@ -1,5 +1,6 @@
 // What a simulation is asked to do. The comments on Options and Settings become the text of --help.
 import cli
+import system
 
 pub type Percent = Int where 0 <= it <= 100
 
@@ -8,6 +9,7 @@ pub type Percent = Int where 0 <= it <= 100
 // A run has at most 100,000 restarts.
 // A day's file has a line "radio NAME 00AB-1234-5678-9DEF" for each radio, and then its events in
 // order, as "TICK NAME on", "TICK NAME off", "TICK NAME asks" or "TICK NAME moves PLACE".
+// With --day, the only other options are --loss, --repeats, --seed, --patience and --steady.
 pub data Options {
   settings: Settings,
   day: cli.File?,  // take the roster and the events from this file, and not from the seed
@@ -36,9 +38,30 @@ pub data Settings {
 
 pub Settings is cli.Cli
 
+// A day's file says all that these would.
+const replaced_by_day: List<Text> = [
+  "--teams", "--standby", "--absent", "--spread", "--restarts", "--cut-off", "--reconnect",
+]
+
 pub fn from_command_line() -> Options {
-  cli.read<Options>("callsigns") catch e { fail with_limit_named(e) }
+  options = cli.read<Options>("callsigns") catch e {
+    fail clash_with_day() else with_limit_named(e)
+  }
+
+  if clash_with_day() is some(error) { fail error }
+  options
 }
+
+fn clash_with_day() -> cli.Error? {
+  if not is_given("--day") { return none }
+
+  option = try replaced_by_day.first_where(name => is_given(name))
+  cli.invalid("callsigns", "{system.unquoted_line(option)} can't be used with --day")
+}
+
+// Settings can't tell an option that's given at its default from one that's left out. A value can't
+// be mistaken for an option here, since one that starts with a dash has to be joined to its name.
+fn is_given(option: Str) -> Bool { Env.args().any(argument => argument.cut('=').0 == option) }
 
 // A figure that's too large for a Size is refused before the limits above are checked, in words
 // that don't give them. Their messages are repeated here, since a `where` can't use a constant.
