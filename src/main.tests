@@ -430,6 +430,7 @@ test "the evening crew gets a number once someone is called back" with scenarios
     3 of 3 teams settled by tick 102. The highest number is 3, and the limit is 5.
     The run ended at tick 102.
     Messages: 20 heard (0 of them twice), 0 lost, 19 out of reach.
+    Gaps in cover: 0-4, 40-89.
 
     """
   with_tool(() => { expect run_day(file) == CommandResult { stdout: expected } })
@@ -465,6 +466,7 @@ test "answers from different places add up" with scenarios {
     1 of 1 team settled by tick 18. The highest number is 1, and the limit is 1.
     The run ended at tick 18.
     Messages: 4 heard (0 of them twice), 0 lost, 5 out of reach.
+    Gaps in cover: 0-18.
 
     """
   with_tool(() => { expect run_day(file) == CommandResult { stdout: expected } })
@@ -503,6 +505,7 @@ test "a team that switches off forgets who has answered" with scenarios {
     0 of 1 team settled.
     The run ended at tick 40.
     Messages: 4 heard (0 of them twice), 0 lost, 12 out of reach.
+    Gaps in cover: 0-40.
 
     """
   with_tool(() => {
@@ -544,6 +547,7 @@ test "a post lands after its sender has gone home without a number" with scenari
     1 of 2 teams settled by tick 26. The highest number is 3, and the limit is 3.
     The run ended at tick 26.
     Messages: 4 heard (0 of them twice), 0 lost, 3 out of reach.
+    Gaps in cover: 2-2.
 
     """
   with_tool(() => {
@@ -637,4 +641,34 @@ test "a day takes the other settings, and its file can be named like an option" 
     write_file("--teams", "")
     expect run_command("--day=--teams --loss 1 --repeats 1 --seed 2 --patience 1").exit_code == 0
   })
+}
+
+test "cover is judged once all of a tick's events are over" with scenarios {
+  (events, gaps) = each(
+    ("", "0-0"),
+    ("0 Ash on\n0 Elm on", "none"),
+    ("0 Ash on\n0 Elm on\n5 Elm off\n5 Fir on", "none"),
+    ("0 Ash on\n0 Elm on\n5 Ash moves hill\n5 Elm moves hill", "none"),
+    ("0 Ash on\n0 Elm on\n5 Ash moves hill\n6 Elm moves Hill\n8 Elm moves hill", "5-7"),
+    ("0 Ash on\n3 Elm on\n3 Elm off\n7 Fir on", "0-6"),
+    ("1 Ash on\n1 Elm on\n9 Elm off", "0-0, 9-9"),
+  )
+  roster = "radio Ash 0000-0000-0000-000A\nradio Elm 0000-0000-0000-000B\n"
+    + "radio Fir 0000-0000-0000-000C\n"
+  with_tool(() => {
+    expect run_day(roster + events).stdout.ends_with("Gaps in cover: {gaps}.\n")
+  })
+}
+
+test "an empty day ends at tick 0, with no cover" with scenarios {
+  expected = """
+    Roster of 0: 0 teams, 0 on standby, 0 absent. A majority is 1.
+
+    0 of 0 teams settled.
+    The run ended at tick 0.
+    Messages: 0 heard (0 of them twice), 0 lost, 0 out of reach.
+    Gaps in cover: 0-0.
+
+    """
+  with_tool(() => { expect run_day("") == CommandResult { stdout: expected } })
 }

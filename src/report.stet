@@ -89,6 +89,13 @@ fn totals(simulation: Simulation) -> Text {
   traffic = simulation.traffic
   lines.add("Messages: {traffic.heard} heard ({traffic.repeated} of them twice), ")
   lines.add("{traffic.lost} lost, {traffic.missed} out of reach.\n")
+  if simulation.gaps is some(gaps) {
+    stretches = gaps.list.map(gap => "{gap.first}-{gap.last}")
+    lines.add(
+      "Gaps in cover: {if stretches.is_empty() { "none" } else { stretches.join(", ") }}.\n"
+    )
+  }
+
   lines
 }
 

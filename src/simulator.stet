@@ -3,6 +3,7 @@
 // methods.
 import random
 import ./board { CallNumber, Seat, Suggestion }
+import ./cover { Gaps, has_cover }
 import ./day { Action, Day }
 import ./fleet { Fleet }
 import ./roster { Member }
@@ -66,6 +67,7 @@ pub type Simulation {
   pub readonly teams: List<Seat> = [],  // in the order that they asked
   pub readonly traffic: Traffic = Traffic {},
   pub readonly now: Tick = 0,
+  pub readonly gaps: Gaps? = none,  // These are kept only for a day.
   day: Day? = none,
   steps_taken: Size = 0,
   planned_restarts: List<Restart> = [],  // The next one is last.
@@ -111,7 +113,8 @@ fn Simulation.new(settings: Settings) -> Simulation {
 
 fn Simulation.of_day(take day: Day, settings: Settings) -> Simulation {
   devices = day.members.map(member => Device { member, off_until: until_switched_on })
-  Simulation { fleet: Fleet(devices.size), devices, day, settings, rng: random.new(settings.seed) }
+  rng = random.new(settings.seed)
+  Simulation { fleet: Fleet(devices.size), devices, gaps: Gaps(), day, settings, rng }
 }
 
 fn plan_restarts(devices: [Device], settings: Settings, edit rng: random.Rng) -> List<Restart> {
@@ -166,6 +169,8 @@ fn Simulation.run_tick(edit self) {
     @act(next.seat, next.action)
     @steps_taken += 1
   }
+
+  if edit @gaps is some(gaps) and not has_cover(@devices, @now) { gaps.add(@now) }
 
   while @planned_restarts.last() is some(next) and next.tick == @now {
     @restart(next.seat, next.downtime)
