@@ -1,3 +1,4 @@
+import ./model { day_of, draw_lines, is_on_at, place_at }
 import ./radio { Radio }
 
 type Few = Int where 0 <= it <= 5
@@ -146,8 +147,11 @@ test "different seeds give different rosters, however large they are" {
 
 // Goes through the ticks that `run` does, and passes on the simulation before and after each.
 fn watch_ticks(settings: Settings, check: fn(Simulation, Simulation)) {
-  finished = run(settings)
-  var simulation = Simulation(settings)
+  watch(Simulation(settings), run(settings), check)
+}
+
+fn watch(take start: Simulation, finished: Simulation, check: fn(Simulation, Simulation)) {
+  var simulation = start
   for tick in 0..=finished.now {
     simulation.now = tick
     earlier = copy simulation
@@ -471,4 +475,74 @@ test "a run ends once all that's planned is over and nobody waits, or patience r
     } else {
       last_planned + patience
     }
+}
+
+test "on any day, a radio that's off sends and hears nothing, and none hears another place" (
+  loss: Loss,
+  repeats: Percent,
+  seed: Int,
+  steady: Bool,
+) {
+  plan = day_of(draw_lines(seed))
+  settings = Settings { loss, repeats, patience: 30, seed, steady }
+  watch(Simulation.of_day(plan, settings), run(settings, plan), (earlier, later) => {
+    now = later.now
+    for seat, radio in earlier.fleet.radios {
+      is_on = is_on_at(plan, seat, now)
+      is_near = List.filled_by(plan.members.size, other => {
+        place_at(plan, other, now) == place_at(plan, seat, now)
+      })
+
+      for other in 0..is_near.size {
+        expect later.can_reach(other, seat) == (is_on and is_near[other])
+        if later.fleet.radios[seat].witnesses[other] and not radio.witnesses[other] {
+          expect is_on and is_near[other]
+        }
+      }
+
+      // A team can ask and then switch off, all in one tick.
+      if is_on or plan.steps.has(day.Step { tick: now, seat, action: :asks }) { continue }
+
+      expect later.fleet.radios[seat].board == radio.board
+      expect later.fleet.air.all(message => message.from != seat or earlier.fleet.air.has(message))
+    }
+  })
+}
+
+test "after any day, every team has its own number once all the radios gather" (
+  loss: Loss,
+  repeats: Percent,
+  seed: Int,
+  steady: Bool,
+) {
+  var plan = day_of(draw_lines(seed))
+  tick = plan.steps.last()?.tick else 0
+  for seat, member in copy plan.members {
+    if not is_on_at(plan, seat, tick) { plan.add_line("{tick} {member.name} on") }
+    plan.add_line("{tick} {member.name} moves camp")
+  }
+
+  simulation = run(Settings { loss, repeats, seed, steady }, plan)
+  expect Set.of(simulation.numbers()).size == plan.steps.count(step => step.action is :asks)
+  for seat, device in simulation.devices {
+    simulation.check_history(seat)
+    for entry in device.history {
+      if entry.event is :suggested(own) {
+        asked = plan.steps.count(step => step.action is :asks and step.tick <= entry.tick)
+        expect own.number < 2 * asked
+      }
+    }
+  }
+}
+
+test "on a day, the seed decides which messages are lost and repeated" {
+  var plan = day_of(List.filled_by(40, n => "radio R{n} {roster.id_text(u64(n))}"))
+  for n in 0..40 { plan.add_line("0 R{n} on") }
+  plan.add_line("0 R0 asks")
+
+  settings = Settings { loss: 30, repeats: 30, steady: each(false, true) }
+  traffic = run(settings, plan).traffic
+  expect traffic.lost > 0 and traffic.repeated > 0
+  expect run(settings, plan).traffic == traffic
+  expect run(Settings { ..settings, seed: 2 }, plan).traffic != traffic
 }
