@@ -272,8 +272,9 @@ fn Simulation.try_to_deliver(edit self, index: Size) {
 fn Simulation.can_reach(self, from: Seat, to: Seat) -> Bool {
   is_reconnected = @settings.reconnect is some(tick) and @now >= tick
   is_on_same_side = @devices[from].member.is_cut_off == @devices[to].member.is_cut_off
-  is_at_same_place = @devices[from].place == @devices[to].place
-  @devices[to].is_on(@now) and is_at_same_place and (is_on_same_side or is_reconnected)
+  @devices[to].is_on(@now)
+    and @devices[from].place == @devices[to].place
+    and (is_on_same_side or is_reconnected)
 }
 
 fn Simulation.happens(edit self, chance: Percent) -> Bool { @rng.below(100) < chance }
