@@ -43,7 +43,11 @@ pub fn has_cover(devices: [Device], now: Tick) -> Bool {
   claim result == is_covered(devices, now)
 
   var leader: Str = "", lead = 0
-  for device in devices {
+  for at, device in devices {
+    invariant lead >= 0 and every place: Text {
+      2 * headcount(devices[..at], now, place) <= at + if place == leader { lead } else { -lead }
+    }
+
     if not device.is_on(now) { continue }
 
     if lead == 0 { leader = device.place }

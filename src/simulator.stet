@@ -3,7 +3,7 @@
 // methods.
 import random
 import ./board { CallNumber, Seat, Suggestion }
-import ./cover { Gaps, has_cover }
+import ./cover { Gaps, has_cover, is_covered }
 import ./day { Action, Day }
 import ./fleet { Fleet }
 import ./roster { Member }
@@ -165,18 +165,31 @@ pub fn Simulation.last_settled_tick(self) -> Tick? {
 }
 
 fn Simulation.run_tick(edit self) {
+  // A day's gaps gain this tick exactly if no place has a majority on, and otherwise don't change.
+  claim if old @gaps is some(earlier) {
+    @gaps is some(later) and every tick: Int {
+      later.has(tick) == (earlier.has(tick) or (tick == @now and not is_covered(@devices, @now)))
+    }
+  }
+
+  @follow_plan()
+  @exchange_messages()
+  if edit @gaps is some(gaps) and not has_cover(@devices, @now) { gaps.add(@now) }
+}
+
+fn Simulation.follow_plan(edit self) {
   while @day is some(day) and day.steps.get(@steps_taken) is some(next) and next.tick == @now {
     @act(next.seat, next.action)
     @steps_taken += 1
   }
 
-  if edit @gaps is some(gaps) and not has_cover(@devices, @now) { gaps.add(@now) }
-
   while @planned_restarts.last() is some(next) and next.tick == @now {
     @restart(next.seat, next.downtime)
     _ = @planned_restarts.pop()
   }
+}
 
+fn Simulation.exchange_messages(edit self) {
   if @settings.steady { @land_in_order() } else { @land_at_random() }
 
   for seat in 0..@devices.size {
