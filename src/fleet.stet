@@ -67,6 +67,8 @@ pub fn Fleet.join(edit self, seat: Seat) {
   claim never panics
   claim @radios[seat].suggestion() is not none
   claim @radios == (old @radios).with_item_at(seat, @radios[seat])
+  claim (old @air).is_prefix_of(@air)
+    and every sent in @air[(old @air).size..] { sent.from == seat }
 
   // A team that asks again keeps its suggestion, and the answers that it has gathered.
   claim if (old @radios)[seat].suggestion() is not none { @radios == old @radios }
@@ -100,6 +102,9 @@ pub fn Fleet.deliver(edit self, index: Size) {
   spec receiver = (old @radios)[message.to]
   claim @radios[message.to].has_heard(receiver, message.from, message.board.value)
   claim @radios == (old @radios).with_item_at(message.to, @radios[message.to])
+
+  // Only the receiver sends anything.
+  claim every sent in @air[(old @air).size..] { sent.from == message.to }
 
   // A post gets a reply, with the receiver's board as it is afterward.
   claim (old @air).is_prefix_of(@air)

@@ -189,10 +189,28 @@ fn Simulation.follow_plan(edit self) {
   }
 }
 
+// No radio has switched or moved, and those that are off have neither changed nor sent anything.
+spec fn Simulation.is_quiet_since(self, earlier: Simulation) -> Bool {
+  @now == earlier.now
+    and @devices.size == earlier.devices.size
+    and (every seat, device in @devices {
+      device.place == earlier.devices[seat].place
+        and device.is_on(@now) == earlier.devices[seat].is_on(@now)
+        and (device.is_on(@now) or @fleet.radios[seat] == earlier.fleet.radios[seat])
+    })
+    and every message in @fleet.air {
+      @devices[message.from].is_on(@now) or earlier.fleet.air.has(message)
+    }
+}
+
 fn Simulation.exchange_messages(edit self) {
+  claim @is_quiet_since(old self)
+
   if @settings.steady { @land_in_order() } else { @land_at_random() }
 
   for seat in 0..@devices.size {
+    invariant @is_quiet_since(old self)
+
     if @devices[seat].member.role is :team and @devices[seat].is_on(@now) { @run_team(seat) }
   }
 
@@ -220,6 +238,8 @@ fn Simulation.act(edit self, seat: Seat, action: Action) {
 }
 
 fn Simulation.join(edit self, seat: Seat) {
+  require seat < @devices.size, @devices[seat].is_on(@now)
+
   @fleet.join(seat)
   @teams.push(seat)
   @record_progress(seat, none)
@@ -238,6 +258,9 @@ fn Simulation.restart(edit self, seat: Seat, downtime: Int) {
 }
 
 fn Simulation.run_team(edit self, seat: Seat) {
+  proved require seat < @devices.size and @devices[seat].is_on(@now)
+  claim @is_quiet_since(old self)
+
   if @fleet.radios[seat].suggestion() is none {
     if @day is none { @join(seat) }  // In a day, it asks when the file says so.
   } else if @now >= @devices[seat].reposts_at {
@@ -248,25 +271,40 @@ fn Simulation.run_team(edit self, seat: Seat) {
 
 // Nothing reorders the air in a steady run, so the messages that are due are at its front.
 fn Simulation.land_in_order(edit self) {
+  claim @is_quiet_since(old self)
+
   due = @landing_ticks.partition_point(tick => tick <= @now)
-  for index in 0..due { @try_to_deliver(index) }
+  for index in 0..due {
+    invariant @is_quiet_since(old self)
+
+    @try_to_deliver(index)
+  }
+
   @fleet.discard_first(due)
   @landing_ticks.remove_range(0, due)
 }
 
 fn Simulation.land_at_random(edit self) {
+  claim @is_quiet_since(old self)
+
   // Going backward, a discard can only move a message that has had its turn, or was sent just now.
   for index in reverse 0..@fleet.air.size {
+    invariant @is_quiet_since(old self)
+
     if @rng.below(mean_delay) == 0 { @land(index) }
   }
 }
 
 fn Simulation.land(edit self, index: Size) {
+  claim @is_quiet_since(old self)
+
   @try_to_deliver(index)
   @fleet.discard(index)
 }
 
 fn Simulation.try_to_deliver(edit self, index: Size) {
+  claim @is_quiet_since(old self)
+
   if @happens(@settings.loss) {
     @traffic.lost += 1
   } else if not @can_reach(@fleet.air[index].from, @fleet.air[index].to) {
@@ -293,6 +331,13 @@ fn Simulation.can_reach(self, from: Seat, to: Seat) -> Bool {
 fn Simulation.happens(edit self, chance: Percent) -> Bool { @rng.below(100) < chance }
 
 fn Simulation.deliver(edit self, index: Size) {
+  // Nothing is heard by a radio that's off, or from another place.
+  proved require index < @fleet.air.size
+  proved require @devices[@fleet.air[index].to].is_on(@now)
+  proved require @devices[@fleet.air[index].to].place == @devices[@fleet.air[index].from].place
+  claim @is_quiet_since(old self)
+  claim (old @fleet.air).is_prefix_of(@fleet.air)
+
   seat = @fleet.air[index].to
   earlier = @fleet.radios[seat].suggestion()
   @fleet.deliver(index)
