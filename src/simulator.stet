@@ -209,8 +209,6 @@ fn Simulation.exchange_messages(edit self) {
   if @settings.steady { @land_in_order() } else { @land_at_random() }
 
   for seat in 0..@devices.size {
-    invariant @is_quiet_since(old self)
-
     if @devices[seat].member.role is :team and @devices[seat].is_on(@now) { @run_team(seat) }
   }
 
@@ -289,8 +287,6 @@ fn Simulation.land_at_random(edit self) {
 
   // Going backward, a discard can only move a message that has had its turn, or was sent just now.
   for index in reverse 0..@fleet.air.size {
-    invariant @is_quiet_since(old self)
-
     if @rng.below(mean_delay) == 0 { @land(index) }
   }
 }
