@@ -2,7 +2,7 @@
 
 Volunteer teams' radios pick distinct small call numbers, with no leader and without knowing how
 many teams will turn out. This is the rules that each radio follows, and a simulator that staggers
-arrivals, loses messages and restarts radios.
+arrivals, loses messages and restarts radios. It can also rehearse a day that you write.
 
 A team posts a suggested number, and gathers the other teams' suggestions from the replies. Once a
 majority of the roster have answered, it settles if nobody else has that number. After a clash, the
@@ -52,31 +52,132 @@ a reconnection is still to come, or a team is still waiting.
     tmp/main --teams 2 --standby 30 --absent 20         # a long roster, and still numbers below 4
     tmp/main --cut-off 2                                # two teams behind a ridge keep waiting
     tmp/main --cut-off 2 --reconnect 200                # until they're back in range
+    tmp/main --steady --loss 0 --repeats 0              # a run to follow by hand
     tmp/main --help
 
-It exits with 0 if every team settled, 1 if any is still waiting, 2 for a wrong option, and 3 if the
-report couldn't be written. If the reader closes its pipe early, as `head` does, it exits quietly
-with 141.
+With `--steady`, every message takes exactly 3 ticks, and they land in the order sent. A team posts
+to radios in order of identifier, and teams that are due together go in that order too.
+
+It exits with 0 if every team settled, 1 if any has no number, 2 for a wrong option or a wrong or
+unreadable day, and 3 if the report couldn't be written. If the reader closes its pipe early, as
+`head` does, it exits quietly with 141.
 
 A roster has at most 500 radios. That's `--teams`, `--standby` and `--absent` together, whether
 given or left at their defaults. `--restarts` is at most 100,000. More than either is a wrong
 option.
 
 Time and memory grow with the cube of the count of teams, so a full roster can be costly. 500 teams
-usually take a few seconds and 260 MB, or 1 GB if they all arrive at once. The most memory that has
-been seen is 3.5 GB, in 14 s, for this:
+usually take a few seconds and 260 MB, or 1 GB if they all arrive at once. Without `--steady` or
+`--day`, the most memory that has been seen is 3.5 GB, in 14 s, for this:
 
     tmp/main --teams 500 --standby 0 --absent 0 --spread 0 --loss 0 --repeats 100
+
+With `--steady`, that takes 4.5 GB, since every reply is in the air at once.
 
 `--spread`, `--reconnect` and `--patience` have no such limit. Every tick is simulated, even if
 nothing happens in it, and with the default roster 100 million take a few seconds.
 
+## Rehearsing a day
+
+Save this as day.txt:
+
+```
+# The morning crew goes home before the evening crew comes.
+radio Truck 00AB-1234-5678-9DEF
+radio Maple 7c01-0000-0000-0002
+radio Oak   7B00-0000-0000-0003
+radio Birch F000-0000-0000-0004
+radio Spare 9000-0000-0000-0005
+
+0 Truck on
+5 Maple on
+5 Maple asks
+5 Oak on
+5 Oak asks
+40 Maple off
+50 Oak off
+60 Birch on
+60 Birch asks
+90 Maple on   # called back
+```
+
+    tmp/main --day day.txt --steady --loss 0 --repeats 0
+
+```
+Roster of 5: 3 teams, 1 on standby, 1 absent. A majority is 3.
+
+Team Maple
+  tick   5  switches on
+  tick   5  attempt 1: suggests 1
+  tick  11  clashes on 1 with Oak, and ranks 2
+  tick  11  attempt 2: suggests 3
+  tick  17  settles on 3
+  tick  40  switches off
+  tick  90  switches on
+
+Team Oak
+  tick   5  switches on
+  tick   5  attempt 1: suggests 1
+  tick  11  clashes on 1 with Maple, and ranks 1
+  tick  11  attempt 2: suggests 2
+  tick  17  settles on 2
+  tick  50  switches off
+
+Team Birch
+  tick  60  switches on
+  tick  60  attempt 1: suggests 1
+  tick 102  settles on 1
+
+Call numbers
+    1  Birch
+    2  Oak
+    3  Maple
+
+3 of 3 teams settled by tick 102. The highest number is 3, and the limit is 5.
+The run ended at tick 102.
+Messages: 20 heard (0 of them twice), 0 lost, 19 out of reach.
+Gaps in cover: 0-4, 40-89.
+```
+
+So Birch has to wait until Maple is called back. The gaps are the ticks in which, after that tick's
+events, no place has a majority of the roster switched on.
+
+The roster comes first, and then the events, whose ticks go from 0 to 1,000,000 and never go down.
+Names and places are 1 to 20 ASCII letters, digits or hyphens, and case matters. Identifiers can be
+in either case, and decide rank. Blank lines, extra white space and comments are ignored.
+
+| Event | |
+|-|-|
+| `5 Maple on` | Every radio starts off. While it's on, it answers others. |
+| `5 Maple asks` | It's now a team, and posts its first suggestion. It has to be on, and asks once. |
+| `40 Maple moves quarry` | Every radio starts at `base`. It can move while it's off. |
+| `90 Maple off` | This is a restart that lasts until `on`. |
+
+A radio that never asks is on standby if it's ever on, and otherwise absent. A message is out of
+reach unless, when it lands, its receiver is on and where its sender then is. Answers that a team
+gathers in different places add up.
+
+In each tick, events happen in the file's order, then messages land, and then teams that are due
+post again. The run ends once the events are over and no team that's on is waiting, or else
+`--patience` ticks after the last event. A waiting team that ends up off is listed as "switched off
+without a number", and makes the exit code 1.
+
+`--loss`, `--repeats`, `--seed`, `--patience` and `--steady` work with `--day`, and the other
+settings are refused. A wrong file is refused before anything runs, with its first wrong line and
+why. A name or an identifier can't be on the roster twice, `on` and `off` have to alternate, and a
+day has at most 500 radios and 100,000 `off` events.
+
+500 teams that ask at once, with 100,000 `off` events spread over a million ticks, take about 9 s
+and 1 GB, or 2 GB with `--steady`. A waiting team posts again whenever it's switched on, so
+switching all 500 off and on in every tick is far worse: 70 s and 4.3 GB, or 7.5 GB with `--steady`,
+and more with a lower `--loss` or a higher `--repeats`.
+
 ## What's proved
 
 The proofs of the radios' rules are about `Fleet`, which is the radios, disks and messages that the
-simulator runs. They hold for a roster of any size, even one that the simulator refuses. They assume
-that radios share a roster and follow the rules, that messages aren't altered, and that a save is
-whole and lasting before the radio sends anything.
+simulator runs. They hold on any day, and for a roster of any size, even one that the simulator
+refuses. They assume that radios share a roster and follow the rules, that messages aren't altered,
+and that a save is whole and lasting before the radio sends anything.
 
 **In any order of arrivals, restarts, and late, repeated or lost messages** (src/fleet.stet):
 
@@ -108,10 +209,21 @@ radios in roster order, and exchanges a post and a reply with each that hasn't a
 This stops short of "every team gets a number in the end". It supposes that during those rounds the
 team's messages get through, no others land, and no radio joins or restarts.
 
-**No run is too large** (src/simulator.stet). The options are checked against the limits when
-they're read, and it's proved from there that no simulation has more than 500 radios, or more than
-100,000 restarts planned. That nothing within the limits is refused is only tested, and the costs
-above are only measured.
+**A radio that's off is silent, and nothing is heard from another place** (src/simulator.stet). A
+message is delivered only to a radio that's on, and at the place where its sender then is. While
+messages land and teams post again, a radio that's off doesn't change and sends nothing. That a
+radio is on when it asks is checked on every call. That radios switch and move when the file says,
+and that messages within reach do get through, are only tested.
+
+**The gaps are exact** (src/cover.stet, src/simulator.stet). Each tick of a day is added to the gaps
+exactly if it ends with no place having a majority switched on, and no other tick is added or lost.
+The gaps are whole and in order. That the run goes through every tick from 0, and printing the
+gaps, are only tested.
+
+**No run is too large** (src/simulator.stet, src/day.stet). The options and the day are checked
+against the limits when they're read, and it's proved from there that no simulation has more than
+500 radios, or more than 100,000 restarts or `off` events planned. That nothing within the limits is
+refused is only tested, and the costs above are only measured.
 
 **The tick for "settled by" is the latest settlement in the histories** (src/simulator.stet), and
 there's one exactly if the histories have a settlement. Recording the histories, and printing them
@@ -126,6 +238,8 @@ and that tick, are only tested.
 - The simulator: when teams arrive and post again, which radios restart and how long they're off,
   how messages are lost, delayed and repeated, what the ridge blocks and until when, and when a run
   ends.
+- Reading a day, the order of things within a tick, and the timing of `--steady`. Drawn days are
+  compared with a plain model (src/model.tests).
 - The histories, the printed report, the options and the exit codes.
 
 The simulator's and the report's indexes and arithmetic are checked at run time, and aren't proved
@@ -141,4 +255,6 @@ never to panic.
 | safety.stet | why the fleet's claims hold |
 | progress.stet | why a team that reaches a majority settles |
 | simulator.stet, roster.stet | time, arrivals and faults |
+| day.stet | a day's file, and its mistakes |
+| cover.stet | the gaps in cover |
 | main.stet, settings.stet, report.stet | the command |

@@ -376,6 +376,7 @@ fn run_day(file: [u8], options: Str = "--steady --loss 0 --repeats 0") -> Comman
   run_command("--day day.txt {options}")
 }
 
+// This is the day in README.md.
 test "the evening crew gets a number once someone is called back" with scenarios {
   file = """
     # The morning crew goes home before the evening crew comes.

@@ -1,6 +1,6 @@
-// Drives a fleet through time. It decides when teams arrive, when radios restart and what becomes
-// of each message, and keeps each team's history. It can change the radios only through Fleet's
-// methods.
+// Drives a fleet through time. It decides when teams arrive and radios restart, unless a day's file
+// says so, and what becomes of each message, and keeps each team's history. It can change the
+// radios only through Fleet's methods.
 import random
 import ./board { CallNumber, Seat, Suggestion }
 import ./cover { Gaps, has_cover, is_covered }
