@@ -1,7 +1,14 @@
 # Notes
 
 ## Open questions
-None.
+**Should a named number be allowed above the limit?** The ticket makes any free number up to 999 a
+team's first suggestion, but SPEC.md keeps numbers below twice the count of teams that have taken
+part (rule 3). If the day's first team names 7, they can't both hold. The ticket doesn't mention the
+limit, so the limit stays, and that team picks as if it had named nothing (rule 11).
+
+So the first team to ask always suggests 1, and a radio that has just switched on has heard of
+nobody, so it can't use a named number above 1 either. Lifting the limit for named numbers would let
+many more crews keep theirs, but it changes SPEC.md's promise, which is for the owner to do.
 
 ## Rules that must always hold
 1. No two teams ever settle on the same number.
@@ -17,6 +24,11 @@ None.
 8. A radio that's off sends and hears nothing, and nothing is heard from another place.
 9. A tick of a day's run is in a listed gap exactly when, after that tick's events, no place has a
    majority of the roster switched on.
+10. Naming a number never takes it from a team that has settled on it, and gives no priority.
+11. A team first suggests the number that it named exactly if, as far as its radio has heard, no
+    other team has that number, and it's below twice the count of teams, including this one.
+    Otherwise it picks by its rank. A radio can't count teams that it hasn't heard of.
+12. A day in which nobody names a number, and a run without `--day`, aren't affected by naming.
 
 ## Other rules
 - A team takes part from its first suggestion. A radio on standby counts toward a majority, but asks
@@ -53,6 +65,9 @@ With `--day`:
 - What a radio sent before it switched off still lands, and reaches the place where it is by then.
 - A radio that's on for only part of one tick's events is on standby, though it gives no cover.
 - A move to the place where a radio already is counts as an event, and is printed.
+- A named number counts only when the team asks. If it's passed over then, or lost in a clash, the
+  team doesn't go back to it, though its rank may lead there.
+- "asks for 3" is printed even if the number is passed over. The history doesn't say why it was.
 - A file with no events, or with no radios either, is a day that ends at tick 0.
 - A tick is digits alone, and may have leading zeros. `radio` and the events' words are in lower
   case, and any of them can also be a name or a place.
