@@ -50,6 +50,11 @@ pub spec fn Board.is_pick(self, owner: Int, number: Int) -> Bool {
   not @has_rival(owner, number) and @free_up_to(owner, number) == @place_of(owner)
 }
 
+// Whether no other team has this number, and it's below twice the count of teams, with the owner.
+pub spec fn Board.is_available(self, owner: Int, number: Int) -> Bool {
+  not @has_rival(owner, number) and number < 2 * (@count_of_others(owner) + 1)
+}
+
 // Each slot but the owner's is from one of the two boards, and has the later attempt.
 pub spec fn Board.is_merge_of(self, earlier: Board, heard: Board, owner: Int) -> Bool {
   @slots.size == earlier.slots.size == heard.slots.size and every seat in 0..@slots.size {
@@ -142,6 +147,15 @@ pub fn Board.pick(self, owner: Seat) -> CallNumber {
   claim result <= 2 * @count_of_others(owner) + 1
 
   nth_free(@numbers_of_others(owner), @rank(owner))
+}
+
+// Whether the owner may suggest a number that it has named. Numbers have to stay below twice the
+// count of teams, and the only teams that a radio can be sure of are those on its board.
+pub fn Board.allows(self, owner: Seat, number: CallNumber) -> Bool {
+  claim result == @is_available(owner, number)
+
+  taken = @numbers_of_others(owner)
+  not taken.has(number) and number <= 2 * taken.size + 1
 }
 
 pub proof fn pick_ignores_own_slot(earlier: Board, later: Board, owner: Int, number: Int) {

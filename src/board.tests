@@ -40,6 +40,12 @@ test "a settled team keeps its number, but isn't ranked" {
   expect [board.pick(2), board.pick(3)] == [2, 4]
 }
 
+test "a named number has to be free, and below twice the count of teams on the board" {
+  board = Board { slots: [settled(1), none, trying(4), none] }
+  expect [1, 2, 3, 4, 5, 6, 7, 999].filter(number => board.allows(1, number)) == [2, 3, 5]
+  expect Board.blank(4).allows(1, 1) and not Board.blank(4).allows(1, 2)
+}
+
 type SmallNumber = Int where 1 <= it <= 12
 
 test "the n-th free number is the one that counting finds" (

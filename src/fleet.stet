@@ -1,6 +1,6 @@
 // All the radios on a roster, their disks, and the messages in the air between them. The caller
 // chooses what happens next, so any message can be late, out of order, repeated or lost.
-import ./board { Board, Seat }
+import ./board { Board, CallNumber, Seat }
 import ./radio { Actions, Message, Radio }
 import ./safety
 
@@ -61,7 +61,7 @@ pub fn Fleet.new(roster_size: Size) -> Fleet {
 // The count of teams that have taken part.
 pub fn Fleet.team_count(self) -> Size { @radios.count(radio => radio.suggestion() is not none) }
 
-pub fn Fleet.join(edit self, seat: Seat) {
+pub fn Fleet.join(edit self, seat: Seat, named: CallNumber? = none) {
   require seat < @radios.size
   claim terminates
   claim never panics
@@ -73,7 +73,7 @@ pub fn Fleet.join(edit self, seat: Seat) {
   // A team that asks again keeps its suggestion, and the answers that it has gathered.
   claim if (old @radios)[seat].suggestion() is not none { @radios == old @radios }
 
-  actions = @radios[seat].join()
+  actions = @radios[seat].join(named)
   proof safety.step_is_safe(old @radios, @radios, @air, @witnesses, seat, none)
   @witnesses = proof_only(safety.witnesses_after(@witnesses, (old @radios)[seat], @radios[seat]))
   proof safety.settled_teams_differ(@radios, @witnesses)

@@ -3,13 +3,22 @@ import ./board { CallNumber, Suggestion }
 import ./progress
 
 type RosterSize = Int where 1 <= it <= 6
+type Named = Int where 1 <= it <= 12
 
 // Each step's number chooses among the seats or the messages that there are.
-type Step = join(u16) | repost(u16) | deliver(u16) | repeat(u16) | lose(u16) | restart(u16)
+type Step =
+  | join(u16)
+  | join_naming(u16, Named)
+  | repost(u16)
+  | deliver(u16)
+  | repeat(u16)
+  | lose(u16)
+  | restart(u16)
 
 fn Fleet.take_step(edit self, step: Step) {
   match step {
     :join(n) => @join(n % @radios.size)
+    :join_naming(n, named) => @join(n % @radios.size, named)
     :repost(n) => @repost(n % @radios.size)
     :restart(n) => @restart(n % @radios.size)
     _ if @air.is_empty() => {}
@@ -26,7 +35,8 @@ fn Fleet.take_step(edit self, step: Step) {
 fn random_step(edit rng: random.Rng) -> Step {
   n = u16(rng.below(60_000))
   match rng.below(20) {
-    0 | 1 => :join(n)
+    0 => :join(n)
+    1 => :join_naming(n, rng.between(1, 6))
     2 | 3 => :repost(n)
     4 => :restart(n)
     5 | 6 => :repeat(n)

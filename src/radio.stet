@@ -83,17 +83,22 @@ pub spec fn Radio.has_heard(self, earlier: Radio, sender: Int, heard: Board) -> 
   if not is_majority(witnesses) {
     is_kept and @witnesses == witnesses
   } else if @board.has_rival(@seat, earlier.number()) {
-    @is_starting_attempt(earlier.attempt() + 1)
+    @is_starting_attempt(earlier.attempt() + 1, none)
   } else {
     @is_settled() and @attempt() == earlier.attempt() and @number() == earlier.number()
   }
 }
 
-// The team has picked by its rank, and nobody else has answered yet.
-pub spec fn Radio.is_starting_attempt(self, attempt: Int) -> Bool {
+// The team suggests the number that it named if that's available, and otherwise has picked by its
+// rank. Nobody else has answered yet.
+pub spec fn Radio.is_starting_attempt(self, attempt: Int, named: CallNumber?) -> Bool {
   @is_waiting()
     and @attempt() == attempt
-    and @board.is_pick(@seat, @number())
+    and (if named is some(number) and @board.is_available(@seat, number) {
+      @number() == number
+    } else {
+      @board.is_pick(@seat, @number())
+    })
     and every seat, is_witness in @witnesses { is_witness == (seat == @seat) }
 }
 
@@ -128,8 +133,9 @@ pub fn Radio.witness_count(self) -> Size { @witnesses.count(is_witness => is_wit
 
 fn Radio.has_majority(self) -> Bool { @witness_count() >= majority_of(@witnesses.size) }
 
-// Asks for a call number. A radio that has asked already carries on as it was.
-pub fn Radio.join(edit self) -> Actions {
+// Asks for a call number, and may name the one that the team would like. A radio that has asked
+// already carries on as it was.
+pub fn Radio.join(edit self, named: CallNumber? = none) -> Actions {
   claim @is_step_from(old self, none) and @suggestion() is not none
   claim (result.save else old @board) == @board
   claim @may_send(result.send)
@@ -140,12 +146,12 @@ pub fn Radio.join(edit self) -> Actions {
   } else if @witnesses.size == 1 {
     @is_settled()
   } else {
-    @is_starting_attempt(1)
+    @is_starting_attempt(1, named)
   }
 
   if @suggestion() is not none { return Actions {} }
 
-  @suggest(1)
+  @suggest(1, named)
   if @has_majority() { @conclude() }  // It's alone on the roster.
   Actions { save: @board, send: @posts() }
 }
@@ -219,15 +225,21 @@ fn Radio.conclude(edit self) {
   if @board.rivals(@seat, own.number).is_empty() {
     @board.slots[@seat] = Suggestion { ..own, is_settled: true }
   } else {
-    @suggest(own.attempt.checked_add(1) else out_of_attempts())
+    @suggest(own.attempt.checked_add(1) else out_of_attempts(), none)
   }
 }
 
 // This has a name so that a claim can say that it's the only way for a step to panic.
 pub fn out_of_attempts() -> never { panic("a team has made 2^63 - 1 attempts") }
 
-fn Radio.suggest(edit self, attempt: Int) {
-  @board.slots[@seat] = Suggestion { attempt, number: @board.pick(@seat) }
+fn Radio.suggest(edit self, attempt: Int, named: CallNumber?) {
+  number = if named is some(wanted) and @board.allows(@seat, wanted) {
+    wanted
+  } else {
+    @board.pick(@seat)
+  }
+
+  @board.slots[@seat] = Suggestion { attempt, number }
   proof board.pick_ignores_own_slot(old @board, @board, @seat, @number())
   @witnesses = only(@seat, @witnesses.size)
 }

@@ -97,18 +97,52 @@ test "after a restart, a settled team keeps its number even against a rival" {
   expect radios[2].suggestion() == Suggestion { attempt: 2, number: 2 }
 }
 
-// Returns what one join, or one radio hearing another's board, can change these radios into.
+test "a team first suggests the number that it named, unless that's taken or too high" {
+  (named, number) = each((1, 3), (2, 2), (3, 3), (4, 3), (999, 3))
+  var radios = roster_of(3)
+  _ = radios[1].receive(radios[0].join().send[0])
+  expect radios[1].join(named).save == radios[1].board
+  expect radios[1].suggestion() == Suggestion { attempt: 1, number }
+  expect radios[1].join(2) == Actions {}
+}
+
+test "a team can name a number that another has moved on from" {
+  var radios = roster_of(3)
+  _ = radios[0].join()
+  _ = radios[1].join()
+  exchange(edit radios, 0, 1)
+  exchange(edit radios, 1, 2)
+  exchange(edit radios, 0, 2)
+  exchange(edit radios, 1, 2)
+  expect radios[2].board.slots.map(slot => slot?.number) == [2, 3, none]
+
+  _ = radios[2].join(1)
+  expect radios[2].suggestion() == Suggestion { attempt: 1, number: 1 }
+}
+
+test "a team that's alone on the roster settles on 1, whatever it named" {
+  var radios = roster_of(1)
+  _ = radios[0].join(each(1, 2, 999))
+  expect radios[0].settled_number() == 1
+}
+
+// Returns what one join, with or without a number, or one radio hearing another's board, can change
+// these radios into.
 fn next_states(radios: [Radio]) -> List<List<Radio>> {
   var states = List<List<Radio>>()
   for to, radio in radios {
+    // 0 names nothing, and the last number is too high for any board.
+    var changes = List.filled(2 * radios.size + 1, radio)
+    for number, edit changed in changes { _ = changed.join(CallNumber.of(number)) }
     for from, sender in radios {
-      var changed = copy radio
-      if from == to {
-        _ = changed.join()
-      } else {
-        _ = changed.receive(Message { from, to, kind: :post, board: Frozen.of(sender.board) })
-      }
+      if from == to { continue }
 
+      var changed = copy radio
+      _ = changed.receive(Message { from, to, kind: :post, board: Frozen.of(sender.board) })
+      changes.push(changed)
+    }
+
+    for changed in take changes {
       if changed != radio {
         var state = copy radios
         state[to] = changed
