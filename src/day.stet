@@ -1,11 +1,12 @@
 // Reads the file for --day, which has a roster and then what each radio does and when.
-import ./board { Seat }
+import ./board { CallNumber, Seat }
 import ./roster { Member }
 
 const last_tick = 1_000_000
 const max_name_size = 20
+const max_named_number = 999
 
-pub type Action = on | off | asks | moves(place: Text)
+pub type Action = on | off | asks(named: CallNumber?) | moves(place: Text)
 
 pub data Step { tick: Int, seat: Seat, action: Action }
 
@@ -15,6 +16,7 @@ pub table Mistake | message: LogLine {
   bad_start       | "expected the word radio, or a tick from 0 to 1,000,000"
   bad_name        | "a name has to be 1 to 20 ASCII letters, digits or hyphens"
   bad_place       | "a place has to be 1 to 20 ASCII letters, digits or hyphens"
+  bad_number      | "expected nothing after asks, or one number from 1 to 999"
   bad_id          | "an identifier has to be written like 00AB-1234-5678-9DEF"
   late_radio      | "the roster has to come before the events"
   repeated_name   | "this name is already on the roster"
@@ -77,7 +79,9 @@ fn Day.add_step(edit self, words: [[u8]]) {
   action: Action = match words {
     [_, _, "on"] => :on
     [_, _, "off"] => :off
-    [_, _, "asks"] => :asks
+    [_, _, "asks"] => :asks(none)
+    [_, _, "asks", number] => :asks(parse_number(number) else fail Mistake.bad_number)
+    [_, _, "asks", ..] => fail Mistake.bad_number
     [_, _, "moves", place] => :moves(parse_name(place) else fail Mistake.bad_place)
     else => fail Mistake.bad_event
   }
@@ -96,7 +100,7 @@ fn Day.add_step(edit self, words: [[u8]]) {
       _ = @switched_on.swap_remove(seat)
       @off_count += 1
     }
-    :asks => @members[seat].role = :team
+    :asks(_) => @members[seat].role = :team
     :moves(_) => {}
   }
 
@@ -110,8 +114,8 @@ fn Day.mistake_in(self, seat: Seat, action: Action) -> Mistake? {
     :on if is_on => :already_on
     :off if not is_on => :already_off
     :off if @off_count == 100_000 => :too_many_offs
-    :asks if not is_on => :asks_while_off
-    :asks if @members[seat].role is :team => :asks_again
+    :asks(_) if not is_on => :asks_while_off
+    :asks(_) if @members[seat].role is :team => :asks_again
     else => none
   }
 }
@@ -120,6 +124,10 @@ fn Day.mistake_in(self, seat: Seat, action: Action) -> Mistake? {
 fn parse_name(word: [u8]) -> Str? {
   is_plain = word.all(byte => byte.is_letter() or byte.is_digit() or byte == '-')
   if is_plain and word.size <= max_name_size { word.utf8() } else { none }
+}
+
+fn parse_number(word: [u8]) -> CallNumber? {
+  CallNumber.of(try word.parse_digits_max(10, max_named_number))
 }
 
 fn parse_id(word: [u8]) -> u64? {

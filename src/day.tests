@@ -27,7 +27,7 @@ test "seats go by identifier, in either case, and steps stay in the file's order
   expect day.steps == [
     Step { tick: 0, seat: 2, action: :on },
     Step { tick: 5, seat: 0, action: :on },
-    Step { tick: 5, seat: 0, action: :asks },
+    Step { tick: 5, seat: 0, action: :asks(none) },
     Step { tick: 5, seat: 1, action: :moves("quarry") },
     Step { tick: 1_000_000, seat: 0, action: :off },
   ]
@@ -53,6 +53,22 @@ test "a name can be any word of up to 20 characters, and case matters" {
 
 test "a team that switches on again is still a team" {
   expect parse(pair + "0 Elm on\n0 Elm asks\n1 Elm off\n2 Elm on").members[0].role == Role.team
+}
+
+test "a team can name any number from 1 to 999, with any count of leading zeros" {
+  zeros = each("", "0", "0".repeat(30))
+  for number in 1..=999 {
+    day = parse(pair + "0 Elm on\n0 Elm asks {zeros}{number}# as yesterday")
+    expect day.steps[1].action == Action.asks(number) and day.members[0].role == Role.team
+  }
+}
+
+test "anything else after asks is wrong" {
+  rest = each("0", "000", "1000", "9".repeat(30), "+2", "-2", "2.0", "2,", "1_0", "0x2", "٢", "2 3")
+  expect parse(pair + "0 Elm on\n0 Elm asks {rest}") fails WrongLine {
+    number: 4,
+    mistake: :bad_number,
+  }
 }
 
 test "the last of these lines is the first wrong one" {
@@ -93,7 +109,10 @@ test "the last of these lines is the first wrong one" {
     ("0 Elm on\n0 Ash off", :already_off),
     ("0 Ash on\n0 Ash off\n0 Ash off", :already_off),
     ("0 Ash asks", :asks_while_off),
+    ("0 Ash asks 1", :asks_while_off),
     ("0 Ash on\n0 Ash asks\n0 Ash asks", :asks_again),
+    ("0 Ash on\n0 Ash asks\n0 Ash asks 1", :asks_again),
+    ("0 Ash on\n0 Ash asks 1\n0 Ash asks", :asks_again),
     ("0 Ash on\n0 Ash asks\n1 Ash off\n2 Ash on\n3 Ash asks", :asks_again),
   )
   number = 2 + lines.lines().size

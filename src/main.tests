@@ -673,3 +673,76 @@ test "an empty day ends at tick 0, with no cover" with scenarios {
     """
   with_tool(() => { expect run_day("") == CommandResult { stdout: expected } })
 }
+
+const three_on = """
+  radio Ash 0000-0000-0000-000A
+  radio Elm 0000-0000-0000-000B
+  radio Fir 0000-0000-0000-000C
+  0 Ash on
+  0 Elm on
+  0 Fir on
+
+  """
+
+test "teams get the numbers that they name" with scenarios {
+  events = """
+    0 Ash asks 1
+    20 Elm asks 2
+    40 Fir asks 004   # as yesterday
+    """
+  expected = """
+    Roster of 3: 3 teams, 0 on standby, 0 absent. A majority is 2.
+
+    Team Ash
+      tick  0  switches on
+      tick  0  asks for 1
+      tick  0  attempt 1: suggests 1
+      tick  6  settles on 1
+
+    Team Elm
+      tick  0  switches on
+      tick 20  asks for 2
+      tick 20  attempt 1: suggests 2
+      tick 26  settles on 2
+
+    Team Fir
+      tick  0  switches on
+      tick 40  asks for 4
+      tick 40  attempt 1: suggests 4
+      tick 46  settles on 4
+
+    Call numbers
+        1  Ash
+        2  Elm
+        4  Fir
+
+    3 of 3 teams settled by tick 46. The highest number is 4, and the limit is 5.
+    The run ended at tick 46.
+    Messages: 12 heard (0 of them twice), 0 lost, 0 out of reach.
+    Gaps in cover: none.
+
+    """
+  with_tool(() => {
+    expect run_day(three_on + events) == CommandResult { stdout: expected }
+  })
+}
+
+test "a wrong number, or asking for one again, is refused with its line" with scenarios {
+  ash = "radio Ash 0000-0000-0000-000A\n"
+  elm = "radio Elm 0000-0000-0000-000B\n"
+  bad_number = "expected nothing after asks, or one number from 1 to 999"
+  (file, message) = each(
+    (ash + "0 Ash on\n0 Ash asks 0\n", "line 3: {bad_number}"),
+    (ash + elm + "0 Ash on\n0 Ash asks 1\n5 Elm on\n5 Elm asks +2\n", "line 6: {bad_number}"),
+    (ash + "0 Ash on\n0 Ash asks 1\n9 Ash asks 1\n", "line 4: this team has already asked"),
+  )
+  with_tool(() => {
+    expect run_day(file, "") == CommandResult { exit_code: 2, stderr: "callsigns: {message}\n" }
+  })
+}
+
+test "--help says how to name a number" with scenarios {
+  with_tool(() => {
+    expect run_command("--help").stdout.contains("TICK NAME asks NUMBER")
+  })
+}

@@ -96,7 +96,7 @@ fn Model.run_tick(edit self, plan: Day) {
     match step.action {
       :on => @due[step.seat] = @now
       :off => @radios[step.seat] = Radio(step.seat, @radios[step.seat].board)
-      :asks => @send(@radios[step.seat].join().send)
+      :asks(named) => @send(@radios[step.seat].join(named).send)
       :moves(_) => {}
     }
   }

@@ -40,6 +40,7 @@ fn history(simulation: Simulation, seat: Seat) -> Text {
 
 fn describe(simulation: Simulation, event: Event) -> Text {
   match event {
+    :asked_for(number) => "asks for {number}"
     :suggested(suggestion) => "attempt {suggestion.attempt}: suggests {suggestion.number}"
     :clashed(number, rivals, rank) => {
       who = if rivals is [rival] { name(simulation, rival) } else { "{rivals.size} teams" }

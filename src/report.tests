@@ -18,7 +18,7 @@ fn numbers_of(entry: Entry) -> List<Int> {
     :suggested(Suggestion { attempt, number, .. }) => [entry.tick, attempt, number]
     :clashed(number, [_], rank) => [entry.tick, number, rank]
     :clashed(number, rivals, rank) => [entry.tick, number, rivals.size, rank]
-    :settled(number) => [entry.tick, number]
+    :asked_for(number) | :settled(number) => [entry.tick, number]
     :restarted(downtime, kept) => [entry.tick, downtime, kept.number]
     :switched_on | :switched_off | :moved(_) => [entry.tick]
   }

@@ -9,6 +9,8 @@ pub type Percent = Int where 0 <= it <= 100
 // A run has at most 100,000 restarts.
 // A day's file has a line "radio NAME 00AB-1234-5678-9DEF" for each radio, and then its events in
 // order, as "TICK NAME on", "TICK NAME off", "TICK NAME asks" or "TICK NAME moves PLACE".
+// With "TICK NAME asks NUMBER", a team names the number that it would like, from 1 to 999. It tries
+// that first, if as far as its radio has heard, it's free and below twice the count of teams.
 // With --day, the only other options are --loss, --repeats, --seed, --patience and --steady.
 pub data Options {
   settings: Settings,

@@ -28,6 +28,7 @@ pub type Tick = Int
 const until_switched_on = Int.max_value()
 
 pub type Event =
+  | asked_for(CallNumber)
   | suggested(Suggestion)
   | clashed(number: CallNumber, rivals: List<Seat>, rank: Int)
   | settled(CallNumber)
@@ -227,7 +228,10 @@ fn Simulation.act(edit self, seat: Seat, action: Action) {
       @devices[seat].off_until = until_switched_on
       @record(seat, :switched_off)
     }
-    :asks => @join(seat)
+    :asks(named) => {
+      if named is some(number) { @record(seat, :asked_for(number)) }
+      @join(seat, named)
+    }
     :moves(place) => {
       @devices[seat].place = place
       @record(seat, :moved(place))
@@ -235,10 +239,10 @@ fn Simulation.act(edit self, seat: Seat, action: Action) {
   }
 }
 
-fn Simulation.join(edit self, seat: Seat) {
+fn Simulation.join(edit self, seat: Seat, named: CallNumber?) {
   require seat < @devices.size, @devices[seat].is_on(@now)
 
-  @fleet.join(seat)
+  @fleet.join(seat, named)
   @teams.push(seat)
   @record_progress(seat, none)
 }
@@ -260,7 +264,7 @@ fn Simulation.run_team(edit self, seat: Seat) {
   claim @is_quiet_since(old self)
 
   if @fleet.radios[seat].suggestion() is none {
-    if @day is none { @join(seat) }  // In a day, it asks when the file says so.
+    if @day is none { @join(seat, none) }  // In a day, it asks when the file says so.
   } else if @now >= @devices[seat].reposts_at {
     @fleet.repost(seat)
     @devices[seat].reposts_at = @now + repost_interval

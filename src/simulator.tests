@@ -16,6 +16,7 @@ fn Simulation.check_history(self, seat: Seat) {
   var attempts = 0, trying: CallNumber? = none, settled: CallNumber? = none
   for entry in @devices[seat].history {
     match entry.event {
+      :asked_for(_) => expect @day is not none and attempts == 0
       :suggested(suggestion) => {
         attempts += 1
         expect suggestion.attempt == attempts and trying is none and settled is none
@@ -501,7 +502,8 @@ test "on any day, a radio that's off sends and hears nothing, and none hears ano
       }
 
       // A team can ask and then switch off, all in one tick.
-      if is_on or plan.steps.has(day.Step { tick: now, seat, action: :asks }) { continue }
+      steps = plan.steps.filter(step => step.tick == now and step.seat == seat)
+      if is_on or steps.any(step => step.action is :asks(_)) { continue }
 
       expect later.fleet.radios[seat].board == radio.board
       expect later.fleet.air.all(message => message.from != seat or earlier.fleet.air.has(message))
@@ -523,12 +525,12 @@ test "after any day, every team has its own number once all the radios gather" (
   }
 
   simulation = run(Settings { loss, repeats, seed, steady }, plan)
-  expect Set.of(simulation.numbers()).size == plan.steps.count(step => step.action is :asks)
+  expect Set.of(simulation.numbers()).size == plan.steps.count(step => step.action is :asks(_))
   for seat, device in simulation.devices {
     simulation.check_history(seat)
     for entry in device.history {
       if entry.event is :suggested(own) {
-        asked = plan.steps.count(step => step.action is :asks and step.tick <= entry.tick)
+        asked = plan.steps.count(step => step.action is :asks(_) and step.tick <= entry.tick)
         expect own.number < 2 * asked
       }
     }
