@@ -63,7 +63,9 @@ fn call_numbers(simulation: Simulation, teams: [Seat]) -> Text {
   var lines = "Call numbers\n"
   for seat in teams.sorted_by(seat => radios[seat].settled_number() else Int.max_value()) {
     if radios[seat].settled_number() is some(number) {
-      lines.add("  {"{number}".pad_start(3)}  {name(simulation, seat)}\n")
+      named = simulation.devices[seat].named_number()
+      note = if named is some(wanted) and wanted != number { "  (asked for {wanted})" } else { "" }
+      lines.add("  {"{number}".pad_start(3)}  {name(simulation, seat)}{note}\n")
     } else if not simulation.devices[seat].is_on(simulation.now) {
       lines.add("    -  {name(simulation, seat)}  switched off without a number\n")
     } else {

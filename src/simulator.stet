@@ -52,6 +52,14 @@ pub fn Device.is_on(self, now: Tick) -> Bool {
   @member.role is not :absent and now >= @arrives_at and now >= @off_until
 }
 
+pub fn Device.named_number(self) -> CallNumber? {
+  for entry in @history {
+    if entry.event is :asked_for(number) { return number }
+  }
+
+  none
+}
+
 fn Device.settled_tick(self) -> Tick? {
   @history.filter(entry => entry.event is :settled(_)).map(entry => entry.tick).max()
 }
