@@ -1,6 +1,6 @@
 // Compares the simulator with a slow, plain model of a day, on days that are drawn from a seed.
 import random
-import ./board { Board, Seat }
+import ./board { Board, CallNumber, Seat }
 import ./day { Day }
 import ./radio { Message, Radio }
 import ./report
@@ -17,7 +17,7 @@ pub fn day_of(lines: [Text]) -> Day {
 }
 
 // The lines of a day with up to 6 radios. Many of its events share a tick, or interrupt an
-// exchange.
+// exchange. Half of its teams name a number, which is often taken or too high.
 pub fn draw_lines(seed: Int) -> List<Text> {
   var rng = random.new(seed), tick = 0
   size = rng.between(1, 6)
@@ -29,7 +29,8 @@ pub fn draw_lines(seed: Int) -> List<Text> {
     if rng.below(4) == 0 {
       lines.push("{tick} R{n} moves {["base", "base", "hill", "quarry"][rng.below(4)]}")
     } else if is_on[n] and not has_asked[n] and rng.below(3) > 0 {
-      lines.push("{tick} R{n} asks")
+      number = if rng.below(2) == 0 { " {rng.between(1, size + 1)}" } else { "" }
+      lines.push("{tick} R{n} asks{number}")
       has_asked[n] = true
     } else if not is_on[n] or rng.below(2) == 0 {
       lines.push("{tick} R{n} {if is_on[n] { "off" } else { "on" }}")
@@ -91,12 +92,28 @@ fn Model.send(edit self, messages: [Message]) {
   }
 }
 
+// It's the named number, unless the radio has heard that another team has it, or hasn't heard of
+// enough teams for it. Then it's what the team would suggest if it had named nothing.
+fn first_suggestion(take radio: Radio, named: CallNumber?) -> CallNumber? {
+  heard = radio.board.slots.filter_map(slot => slot?.number)
+  if named is some(number) and not heard.has(number) and number < 2 * (heard.size + 1) {
+    return number
+  }
+
+  _ = radio.join()
+  radio.suggestion()?.number
+}
+
 fn Model.run_tick(edit self, plan: Day) {
   for step in plan.steps.filter(step => step.tick == @now) {
     match step.action {
       :on => @due[step.seat] = @now
       :off => @radios[step.seat] = Radio(step.seat, @radios[step.seat].board)
-      :asks(named) => @send(@radios[step.seat].join(named).send)
+      :asks(named) => {
+        first = first_suggestion(@radios[step.seat], named)
+        @send(@radios[step.seat].join(named).send)
+        expect @radios[step.seat].suggestion()?.number == first
+      }
       :moves(_) => {}
     }
   }
@@ -169,15 +186,37 @@ test "on any channel, the report agrees with the file" (
     expect text.contains("{member.name}  still waiting, with") == (is_waiting and is_on)
     expect text.contains("{member.name}  switched off without a number")
       == (is_waiting and not is_on)
+
+    asking = events.first_where(words => words[1] == member.name and words[2] == "asks")
+    named = asking.map(words => words.get(3) else "") else ""
+    if simulation.fleet.radios[seat].settled_number() is some(number) {
+      note = if named == "" or named == "{number}" { "" } else { "  (asked for {named})" }
+      expect text.contains(" {number}  {member.name}{note}\n")
+    } else {
+      expect not text.lines().any(line => line.contains(member.name) and line.contains("asked"))
+    }
   }
 }
 
 // Turns a printed history back into the file's lines.
 fn events_in(history: Str, team: Str) -> List<Text> {
-  history.lines().filter_map(line => match line.words().list() {
-    ["tick", tick, "switches", state] => "{tick} {team} {state}"
-    ["tick", tick, "moves", "to", place] => "{tick} {team} moves {place}"
-    ["tick", tick, "attempt", "1:", ..] => "{tick} {team} asks"
-    else => none
-  })
+  var events = List<Text>(), naming: (Text, Text)? = none
+  for line in history.lines() {
+    words = line.words().list()
+    if naming.take() is some((tick, number)) {
+      expect words[..4] == ["tick", tick[..], "attempt", "1:"]
+      events.push("{tick} {team} asks {number}")
+      continue
+    }
+
+    match words {
+      ["tick", tick, "switches", state] => events.push("{tick} {team} {state}")
+      ["tick", tick, "moves", "to", place] => events.push("{tick} {team} moves {place}")
+      ["tick", tick, "asks", "for", number] => naming = (tick, number)
+      ["tick", tick, "attempt", "1:", ..] => events.push("{tick} {team} asks")
+      else => {}
+    }
+  }
+
+  events
 }
