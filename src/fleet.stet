@@ -73,6 +73,22 @@ pub fn Fleet.join(edit self, seat: Seat, named: CallNumber? = none) {
   // A team that asks again keeps its suggestion, and the answers that it has gathered.
   claim if (old @radios)[seat].suggestion() is not none { @radios == old @radios }
 
+  // A team first suggests the number that it named if that's available on its board, and otherwise
+  // picks by its rank. Either way, it has only its own answer so far.
+  claim if (old @radios)[seat].suggestion() is none and @radios.size > 1 {
+    @radios[seat].is_starting_attempt(1, named)
+  }
+
+  // Asking changes nothing that a radio has heard of the others.
+  claim every other, slot in @radios[seat].board.slots {
+    other == seat or slot == (old @radios)[seat].board.slots[other]
+  }
+
+  // Whatever a team names, it doesn't start on a number that it has heard another team has.
+  claim if (old @radios)[seat].suggestion() is none {
+    not (old @radios)[seat].board.has_rival(seat, @radios[seat].number())
+  }
+
   actions = @radios[seat].join(named)
   proof safety.step_is_safe(old @radios, @radios, @air, @witnesses, seat, none)
   @witnesses = proof_only(safety.witnesses_after(@witnesses, (old @radios)[seat], @radios[seat]))
