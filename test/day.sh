@@ -17,6 +17,19 @@ sed -n '/^Call numbers$/,/^$/p' out | awk '$1 ~ /^[0-9]+$/ && $1 >= 1 && $1 < 10
 grep -q '^The run ended at tick 1000000\.$' out
 [ "$(tail -n 1 out)" = "Gaps in cover: none." ]
 
+# Each of 500 teams in turn names the highest number that it can have, up to 999, and gets it.
+{
+  head -n 500 day.txt
+  awk 'BEGIN {
+    for (n = 0; n < 500; n++) printf "0 R%d on\n", n
+    for (n = 0; n < 500; n++) printf "%d R%d asks %d\n", 10 * n, n, 2 * n + 1
+  }'
+} > named.txt
+
+"$PROGRAM" --day named.txt --steady --loss 0 > out
+awk 'BEGIN { for (n = 0; n < 500; n++) printf "%5d  R%d\n", 2 * n + 1, n }' > expected
+grep -A 500 '^Call numbers$' out | tail -n +2 | cmp - expected
+
 # Takes a file, and what its one line of refusal has to say.
 check_refused() {
   code=0
