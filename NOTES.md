@@ -7,8 +7,9 @@ part (rule 3). If the day's first team names 7, they can't both hold. The ticket
 limit, so the limit stays, and that team picks as if it had named nothing (rule 11).
 
 So the first team to ask always suggests 1, and a radio that has just switched on has heard of
-nobody, so it can't use a named number above 1 either. Lifting the limit for named numbers would let
-many more crews keep theirs, but it changes SPEC.md's promise, which is for the owner to do.
+nobody, so it can't use a named number above 1 either, however many teams there really are. If crews
+switch on only as they ask, naming hardly helps: README.md has the figures. Lifting the limit for
+named numbers would mend that, but it changes SPEC.md's promise, which is for the owner to do.
 
 ## Rules that must always hold
 1. No two teams ever settle on the same number.

@@ -150,6 +150,7 @@ in either case, and decide rank. Blank lines, extra white space and comments are
 |-|-|
 | `5 Maple on` | Every radio starts off. While it's on, it answers others. |
 | `5 Maple asks` | It's now a team, and posts its first suggestion. It has to be on, and asks once. |
+| `5 Maple asks 3` | The same, and it names the number that it would like. See below. |
 | `40 Maple moves quarry` | Every radio starts at `base`. It can move while it's off. |
 | `90 Maple off` | This is a restart that lasts until `on`. |
 
@@ -172,6 +173,38 @@ and 1 GB, or 2 GB with `--steady`. A waiting team posts again whenever it's swit
 switching all 500 off and on in every tick is far worse: 70 s and 4.3 GB, or 7.5 GB with `--steady`,
 and more with a lower `--loss` or a higher `--repeats`.
 
+## Asking for yesterday's number
+
+In a day's file, `20 Elm asks 3` names the number that Elm would like. It's digits alone, from 1 to
+999, and may have leading zeros. Two teams may name the same number.
+
+That's the team's first suggestion, except in two cases, where it picks by its rank as usual:
+
+- The latest that its radio has heard of another team is that it suggests that number, or has
+  settled on it.
+- The number is too high for the teams that its radio has heard of. Numbers stay below twice the
+  count of teams, so a radio that has heard of no other team can use only 1, one that has heard of
+  one can use up to 3, and so on.
+
+From there it's like any other team: it needs a majority, has no priority, and picks by its rank
+after a clash. Its history has "asks for 3" just before its first attempt. If it settles on another
+number, the call numbers say so:
+
+```
+Call numbers
+    1  Ash
+    4  Elm  (asked for 3)
+```
+
+**To keep the most numbers, switch the radios on first, and ask in order of number, lowest first.**
+This is how many of 14 teams got yesterday's number in 200 rehearsals of each kind, asking 20 ticks
+apart on the default channel:
+
+| | Asking in any order | Lowest number first |
+|-|-|-|
+| Each radio switches on as it asks | 12% | 13% |
+| All are on before the first asks | 36% | 99% |
+
 ## What's proved
 
 The proofs of the radios' rules are about `Fleet`, which is the radios, disks and messages that the
@@ -179,12 +212,16 @@ simulator runs. They hold on any day, and for a roster of any size, even one tha
 refuses. They assume that radios share a roster and follow the rules, that messages aren't altered,
 and that a save is whole and lasting before the radio sends anything.
 
-**In any order of arrivals, restarts, and late, repeated or lost messages** (src/fleet.stet):
+**In any order of arrivals, restarts, and late, repeated or lost messages, and whatever numbers
+teams name** (src/fleet.stet):
 
 - No two teams settle on the same number.
 - A settled number never changes, even across a restart.
 - Every number, suggested or settled, is at least 1 and below twice the count of teams that have
   made a suggestion so far.
+- A team never starts on a number that another team has on its board. On a roster of two or more, it
+  first suggests the number that it named if that's free on its board, and below twice the count of
+  teams there, with itself. Otherwise it picks by its rank.
 - No team settles until a majority of the roster have saved its number.
 - A waiting team keeps its suggestion until a majority have answered it. Each time that it posts
   again, it asks every radio that hasn't, and every post that's heard gets a reply.
@@ -233,14 +270,15 @@ and that tick, are only tested.
 
 - That teams which keep interrupting each other all finish. The tests try drawn runs with faults,
   some of which hold back each message that would let a team settle. For a roster of three teams,
-  they also try every order of joining and hearing each other's current boards, with no restarts or
-  late messages.
+  they also try every order of joining, with or without a named number, and hearing each other's
+  current boards, with no restarts or late messages.
 - The simulator: when teams arrive and post again, which radios restart and how long they're off,
   how messages are lost, delayed and repeated, what the ridge blocks and until when, and when a run
   ends.
 - Reading a day, the order of things within a tick, and the timing of `--steady`. Drawn days are
   compared with a plain model (src/model.tests).
-- The histories, the printed report, the options and the exit codes.
+- That the number in the file is the one that the radio is given.
+- The histories, the printed report with its notes, the options and the exit codes.
 
 The simulator's and the report's indexes and arithmetic are checked at run time, and aren't proved
 never to panic.
