@@ -193,6 +193,7 @@ number, the call numbers say so:
 ```
 Call numbers
     1  Ash
+    3  Fir
     4  Elm  (asked for 3)
 ```
 
