@@ -208,10 +208,16 @@ apart on the default channel:
 
 ## What's proved
 
-The proofs of the radios' rules are about `Fleet`, which is the radios, disks and messages that the
-simulator runs. They hold on any day, and for a roster of any size, even one that the simulator
-refuses. They assume that radios share a roster and follow the rules, that messages aren't altered,
-and that a save is whole and lasting before the radio sends anything.
+A radio's *board* is its saved record of the latest number that it has heard of for each team, which
+may be out of date. A team's *rival* is another team with the same number, and a *contender* is a
+team that hasn't settled.
+
+The proofs are about the radios and the simulator's own records. Reading the day's file, switching
+and moving radios when it says, recording the histories and printing the report are only tested.
+
+The radios' rules are proved on any day, and for a roster of any size. The proofs assume that radios
+share a roster and follow the rules, that messages aren't altered, and that a save is whole and
+lasting before the radio sends anything.
 
 **In any order of arrivals, restarts, and late, repeated or lost messages, and whatever numbers
 teams name** (src/fleet.stet):
@@ -220,52 +226,46 @@ teams name** (src/fleet.stet):
 - A settled number never changes, even across a restart.
 - Every number, suggested or settled, is at least 1 and below twice the count of teams that have
   made a suggestion so far.
-- A team never starts on a number that another team has on its board. On a roster of two or more, it
-  first suggests the number that it named if that's free on its board, and below twice the count of
-  teams there, with itself. Otherwise it picks by its rank.
-- No team settles until a majority of the roster have saved its number.
+- A team's first suggestion is never a number that its own board shows as taken. It may be one that
+  its radio hasn't heard is taken.
+- On a roster of two or more, a team first suggests the number that it named, unless its board shows
+  that number as taken, or too few teams to allow it. Otherwise it picks by its rank.
+- No team settles until a majority of the roster, counting itself, have saved its number.
 - A waiting team keeps its suggestion until a majority have answered it. Each time that it posts
   again, it asks every radio that hasn't, and every post that's heard gets a reply.
 - The answer that completes a majority ends the attempt. The team settles if it knows of no rival.
-  Otherwise it suggests the r-th number that's free on its board, where r is its place among the
+  Otherwise it suggests the r-th number that's free on its board, where r is its rank among the
   contenders that it knows of.
 - A restart leaves a radio with the board that it had, and makes it forget who has answered.
-- No join, post, delivery, loss or restart hangs or panics, unless a team has made 2^63 - 1 attempts
-  or memory runs out.
+- No radio hangs or panics, unless a team has made 2^63 - 1 attempts or memory runs out.
 
 **A clash can be resolved** (src/board.stet). Two contenders who each have a rival, and see the same
-board, pick different numbers. Nothing is proved of two whose boards differ, and they may clash
-again.
+board, pick different numbers. Two whose boards differ may clash again.
 
-**There are no dead ends** (src/progress.stet). Start from any state that those faults can lead to,
-and let one waiting team talk to any majority that includes it. In a round, it goes through those
-radios in roster order, and exchanges a post and a reply with each that hasn't answered its attempt.
+**There are no dead ends** (src/progress.stet). Whatever has gone wrong before, a waiting team
+settles within four rounds if it can talk undisturbed to a majority, counting itself. If none of
+those radios knows of a rival, it keeps its number and settles in one round.
 
-- If none of them has a rival for its number on its board, it settles on that number in one round.
-- Whatever rivals it has, it settles within four rounds.
+In a round, the team exchanges a post and a reply with each of those radios that hasn't answered, in
+roster order. Undisturbed means that these messages get through, no others land, and no radio asks
+or restarts. So it isn't proved that every team gets a number in the end.
 
-This stops short of "every team gets a number in the end". It supposes that during those rounds the
-team's messages get through, no others land, and no radio joins or restarts.
+**Only a radio that's on and in the same place hears a message** (src/simulator.stet). Places are
+compared when the message lands, so what a radio sent before it switched off or moved can still be
+heard. While messages land and teams post again, a radio that's off doesn't change and sends nothing
+new. That a radio is on when it asks is checked on every call. That messages within reach do get
+through is only tested.
 
-**A radio that's off is silent, and nothing is heard from another place** (src/simulator.stet). A
-message is delivered only to a radio that's on, and at the place where its sender then is. While
-messages land and teams post again, a radio that's off doesn't change and sends nothing. That a
-radio is on when it asks is checked on every call. That radios switch and move when the file says,
-and that messages within reach do get through, are only tested.
+**A tick is in a gap exactly if it ends with no place having a majority switched on**
+(src/cover.stet, src/simulator.stet). The gaps are whole and in order. This is proved for each tick
+that's run. That a day starts with no gaps, and runs every tick from 0, is only tested.
 
-**The gaps are exact** (src/cover.stet, src/simulator.stet). Each tick of a day is added to the gaps
-exactly if it ends with no place having a majority switched on, and no other tick is added or lost.
-The gaps are whole and in order. That the run goes through every tick from 0, and printing the
-gaps, are only tested.
-
-**No run is too large** (src/simulator.stet, src/day.stet). The options and the day are checked
-against the limits when they're read, and it's proved from there that no simulation has more than
-500 radios, or more than 100,000 restarts or `off` events planned. That nothing within the limits is
-refused is only tested, and the costs above are only measured.
+**No run has more than 500 radios or 100,000 restarts** (src/simulator.stet, src/day.stet). In a
+day, each `off` is a restart. That nothing within these limits is refused is only tested. Nothing is
+proved about a run's time or memory, and the costs above are only measured.
 
 **The tick for "settled by" is the latest settlement in the histories** (src/simulator.stet), and
-there's one exactly if the histories have a settlement. Recording the histories, and printing them
-and that tick, are only tested.
+there's one exactly if the histories have a settlement.
 
 ## What's only tested
 
