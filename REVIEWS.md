@@ -55,3 +55,61 @@ TICKET.md wanted left as they were, so the owner may prefer to change NOTES.md's
 - Odd text after `asks`, bad identifiers, and the edges of the options. Files that are doubled, cut
   short, linked, piped or UTF-16, a 100 MB comment, and a report fed back in as a day.
 - 500 teams with heavy loss, split by the ridge, and all at once.
+
+## 2027-01-09, second review, of b8f5206
+
+No new bug. The code is the same as in the review above, so its bug and its four questions stand.
+
+### For the owner to decide
+
+Both inputs were run with `--steady --loss 0 --repeats 0`.
+
+1. **A team can miss every visit of its majority.** NOTES.md's rule 5 promises a number to a team
+   that "can keep reaching a majority". In this day, the truck visits for 14 ticks in every 60:
+
+       radio Elm 0000-0000-0000-0001
+       radio Truck 0000-0000-0000-0002
+       0 Elm moves hill
+       0 Elm on
+       0 Truck on
+       0 Elm asks
+       4 Truck moves hill
+       18 Truck moves base
+       # Repeat the last two lines 60 ticks later, for 100 visits in all.
+
+   Elm never settles, and the exit code is 1, though it has 1,400 ticks of cover and a round trip
+   takes 6. It posts every 12 ticks, as NOTES.md also says, so it misses each visit in the same way.
+   If it asks at tick 2, it settles at tick 8. With the default channel, it settled for each of 1,000
+   seeds. So `--steady` can mislead about a schedule that repeats in a multiple of 12 ticks, and
+   rule 5 doesn't say how long a contact has to last. Here 15 ticks is enough.
+2. **`asks #2` names no number, and gives no warning.** The `#` starts a comment, as the day's ticket
+   says, but it's also a usual way to write a number:
+
+       radio Ash 0000-0000-0000-0001
+       radio Elm 0000-0000-0000-0002
+       0 Ash on
+       0 Elm on
+       0 Ash asks
+       20 Elm asks #2
+
+   Elm settles on 3 with no "(asked for 2)", so the coordinator doesn't know to tell it, and the exit
+   code is 0. With `asks 2`, it gets 2.
+
+### What was tried
+
+- "Runs exactly as before", against builds from before each of the last three tickets. 3,000 drawn
+  sets of options, with and without `--steady`, and 3,000 days without named numbers all matched,
+  wherever the older build had the options, apart from the totals that a ticket changed. The order
+  of a day's roster changed nothing.
+- 20,000 drawn days, with losses up to 100% and mostly without `--steady`. The histories, gaps, notes,
+  last tick and exit code agreed with each file, and numbers were distinct and within the limit.
+- 10,000 `--steady` runs without a day, with restarts, repeats and the ridge, against a separate
+  model. Every history and count of messages matched. They had no losses and nobody on standby.
+- A search of 128,000 days for moves and restarts that keep 2 to 5 teams clashing. All settled, and
+  none took more than 7 attempts.
+- Large runs: 3 million moves, 100,000 gaps, 500 radios for a million ticks, 500 teams with 100,000
+  restarts, and `--reconnect 100000000`. None took over 10 s or 3 GB.
+- The 501st radio, the 100,001st `off`, control bytes, and repeated or misspelt options. Of two
+  `--day` options, only the last is read.
+- Output that's full, closed or over a size limit. A report exits with 3, as README.md says. `--help`
+  to a full disk exits with 101, which it doesn't list.
