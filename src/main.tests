@@ -604,6 +604,38 @@ test "a day that was saved on Windows is the same day" with scenarios {
   })
 }
 
+test "a day whose lines end with CR alone is run, though it begins with a comment" with scenarios {
+  file = "# The morning crew\rradio Ash 0000-0000-0000-0001\rradio Truck 0000-0000-0000-0002\r\r"
+    + "0 Ash on # early\r0 Truck on\r5 Ash asks\r"
+  expected = """
+    Roster of 2: 1 team, 1 on standby, 0 absent. A majority is 2.
+
+    Team Ash
+      tick  0  switches on
+      tick  5  attempt 1: suggests 1
+      tick 11  settles on 1
+
+    Call numbers
+        1  Ash
+
+    1 of 1 team settled by tick 11. The highest number is 1, and the limit is 1.
+    The run ended at tick 11.
+    Messages: 2 heard (0 of them twice), 0 lost, 0 out of reach.
+    Gaps in cover: none.
+
+    """
+  with_tool(() => { expect run_day(file) == CommandResult { stdout: expected } })
+}
+
+test "LF, CR LF and CR alone each count as one line end in a mistake" with scenarios {
+  file = "# Mixed line ends\r\nradio Ash 0000-0000-0000-0001\r\rradio Elm 0000-0000-0000-0002\n"
+    + "0 Ash on # early\r0 Ash on\r\n"
+  with_tool(() => {
+    expect run_day(file, "")
+      == CommandResult { exit_code: 2, stderr: "callsigns: line 6: this radio is already on\n" }
+  })
+}
+
 test "--help describes --day and --steady" with scenarios {
   with_tool(() => {
     help = run_command("--help").stdout
