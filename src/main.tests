@@ -1,5 +1,7 @@
 // These tests run the real main on a simulated machine.
+import random
 import server/scenarios { CommandResult, run_command, write_file }
+import ./model { draw_lines }
 
 fn with_tool(scene: fn()) { scenarios.run(main, autostart: false, scene) }
 
@@ -633,6 +635,49 @@ test "LF, CR LF and CR alone each count as one line end in a mistake" with scena
   with_tool(() => {
     expect run_day(file, "")
       == CommandResult { exit_code: 2, stderr: "callsigns: line 6: this radio is already on\n" }
+  })
+}
+
+// Ends each line with one of these, and may leave the last end off.
+fn save_lines(lines: [Text], ends: [Str], edit rng: random.Rng) -> Text {
+  var file = "", end: Str = ""
+  for line in lines {
+    is_after_cr = end == "\r"
+    end = ends[rng.below(ends.size)]
+
+    // An LF here would join that CR, and the two would be one line end.
+    if is_after_cr and line.is_empty() and end == "\n" { end = "\r\n" }
+    file.add(line + end)
+  }
+
+  if rng.below(2) == 0 { file } else { file.trim_suffix(end) }
+}
+
+test "any day gives the same report or mistake, whichever line ends it's saved with" (seed: Int)
+    with scenarios {
+  var rng = random.new(seed), lines = List<Text>()
+  bare = draw_lines(seed)
+  for line in bare {
+    while rng.below(3) == 0 { lines.push(["", "", " ", "#", "# 0 R0 on"][rng.below(5)]) }
+    lines.push(line + ["", " ", "#", " # early"][rng.below(4)])
+  }
+
+  var wrong_lines = copy lines
+  wrong_at = rng.between(0, lines.size)
+  wrong_lines.insert(wrong_at, "nonsense")
+  message = "line {wrong_at + 1}: expected the word radio, or a tick from 0 to 1,000,000"
+
+  options = "--patience 30 --seed {seed}"
+  kinds: List<List<Str>> = [["\n"], ["\r\n"], ["\r"], ["\n", "\r\n", "\r"]]
+  with_tool(() => {
+    expected = run_day(bare.join("\n"), options)
+    expect expected.stdout.starts_with("Roster of ")
+    for ends in kinds {
+      mark = ["", "\u{feff}"][rng.below(2)]
+      expect run_day(mark + save_lines(lines, ends, edit rng), options) == expected
+      expect run_day(mark + save_lines(wrong_lines, ends, edit rng), options)
+        == CommandResult { exit_code: 2, stderr: "callsigns: {message}\n" }
+    }
   })
 }
 
