@@ -30,6 +30,7 @@ named numbers would mend that, but it changes SPEC.md's promise, which is for th
     other team has that number, and it's below twice the count of teams, including this one.
     Otherwise it picks by its rank. A radio can't count teams that it hasn't heard of.
 12. A day in which nobody names a number, and a run without `--day`, aren't affected by naming.
+13. A day gives the same report, or the same mistake, whichever line ends it's saved with.
 
 ## Other rules
 - A team takes part from its first suggestion. A radio on standby counts toward a majority, but asks
@@ -72,5 +73,5 @@ With `--day`:
 - A file with no events, or with no radios either, is a day that ends at tick 0.
 - A tick is digits alone, and may have leading zeros. `radio` and the events' words are in lower
   case, and any of them can also be a name or a place.
-- Lines end with LF or CR LF, and white space is ASCII's. A comment can hold any bytes, and a
-  byte-order mark at the start is ignored.
+- White space is ASCII's. A comment can hold any bytes but a line end, and a byte-order mark at the
+  start is ignored.

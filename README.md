@@ -144,7 +144,9 @@ events, no place has a majority of the roster switched on.
 
 The roster comes first, and then the events, whose ticks go from 0 to 1,000,000 and never go down.
 Names and places are 1 to 20 ASCII letters, digits or hyphens, and case matters. Identifiers can be
-in either case, and decide rank. Blank lines, extra white space and comments are ignored.
+in either case, and decide rank. Blank lines, extra white space and comments are ignored. A
+comment runs from `#` to the end of its line, and a line ends with LF, CR LF or CR alone, in any
+mix.
 
 | Event | |
 |-|-|

@@ -27,6 +27,11 @@ fn main() -> u8 {
 
 fn read_day(path: Path) -> Day {
   var so_far = Day()
-  io.reader(path).each_line(line => so_far.add_line(line))
+
+  // The reader ends a line only at LF or CR LF, so any CR that's left is a line end of its own.
+  io.reader(path).each_line(lines => {
+    for line in lines.split('\r') { so_far.add_line(line) }
+  })
+
   so_far
 }

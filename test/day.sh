@@ -44,4 +44,8 @@ check_refused() {
 check_refused crowd.txt 'line 501: .* 500 '
 echo '1000000 R0 off' >> day.txt
 check_refused day.txt 'line 201501: .* 100,000 '
+tr '\n' '\r' < day.txt > cr.txt
+check_refused cr.txt 'line 201501: .* 100,000 '
+awk '{ printf "%s\r\n", $0 }' day.txt > crlf.txt
+check_refused crlf.txt 'line 201501: .* 100,000 '
 check_refused . 'folder'
