@@ -1057,6 +1057,70 @@ test "a wrong number, or asking for one again, is refused with its line" with sc
   })
 }
 
+test "asks #2 is refused, since it may have been meant to name a number" with scenarios {
+  file = """
+    radio Ash 0000-0000-0000-0001
+    radio Elm 0000-0000-0000-0002
+    0 Ash on
+    0 Elm on
+    0 Ash asks
+    20 Elm asks #2
+
+    """
+  with_tool(() => {
+    expect run_day(file, "") == CommandResult {
+      exit_code: 2,
+      stderr: "callsigns: line 6: the number after asks goes without #\n",
+    }
+  })
+}
+
+test "other comments with a number in them are only comments" with scenarios {
+  file = """
+    radio Ash 0000-0000-0000-0001
+    radio Elm 0000-0000-0000-0002
+    radio Fir 0000-0000-0000-0003
+    0 Ash on #1
+    0 Elm on #2
+    0 Fir on
+    0 Ash asks #first
+    20 Elm asks 2 #3
+    40 Fir asks # 3
+
+    """
+  expected = """
+    Roster of 3: 3 teams, 0 on standby, 0 absent. A majority is 2.
+
+    Team Ash
+      tick  0  switches on
+      tick  0  attempt 1: suggests 1
+      tick  6  settles on 1
+
+    Team Elm
+      tick  0  switches on
+      tick 20  asks for 2
+      tick 20  attempt 1: suggests 2
+      tick 26  settles on 2
+
+    Team Fir
+      tick  0  switches on
+      tick 40  attempt 1: suggests 5
+      tick 46  settles on 5
+
+    Call numbers
+        1  Ash
+        2  Elm
+        5  Fir
+
+    3 of 3 teams settled by tick 46. The highest number is 5, and the limit is 5.
+    The run ended at tick 46.
+    Messages: 12 heard (0 of them twice), 0 lost, 0 out of reach.
+    Gaps in cover: none.
+
+    """
+  with_tool(() => { expect run_day(file) == CommandResult { stdout: expected } })
+}
+
 test "--help says how to name a number" with scenarios {
   with_tool(() => {
     expect run_command("--help").stdout.contains("TICK NAME asks NUMBER")
