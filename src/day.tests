@@ -71,6 +71,34 @@ test "anything else after asks is wrong" {
   }
 }
 
+test "a comment changes nothing, unless it starts with a digit after an asks with no number" {
+  roster = "radio Elm 0000-0000-0000-000A\nradio asks 0000-0000-0000-000B\n"
+  (events, could_be_number) = each(
+    ("0 Elm on\n0 Elm asks", true),
+    ("0 asks on\n0 asks asks", true),
+    ("0 Elm on\n0 Elm asks 2", false),
+    ("0 Elm on\n0 Elm asks\n", false),
+    ("0 asks on", false),
+    ("0 Elm on\n0 Elm off", false),
+    ("0 Elm moves asks", false),
+    ("radio Fir 0000-0000-0000-000C", false),
+  )
+  space = each("", " ", " \t ")
+  rest = each("", "2", "nd", " #3")
+  plain = parse(roster + events)
+  for code in 0..256 {
+    first = u8(code)
+    if first is '\n' | '\r' { continue }
+
+    file = concat([roster, events, space, "#", [first], rest])
+    if could_be_number and "0123456789".bytes.has(first) {
+      expect parse(file) fails WrongLine { number: 4, .. }
+    } else {
+      expect parse(file) == plain
+    }
+  }
+}
+
 test "the last of these lines is the first wrong one" {
   (lines, mistake) = each(
     ("radio", Mistake.bad_radio),
