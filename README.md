@@ -180,6 +180,11 @@ and more with a lower `--loss` or a higher `--repeats`.
 In a day's file, `20 Elm asks 3` names the number that Elm would like. It's digits alone, from 1 to
 999, and may have leading zeros. Two teams may name the same number.
 
+The number goes without `#`, which starts a comment. So that it isn't lost that way, an `asks` that
+names no number is a wrong line if its comment has a digit straight after the `#`, as in `asks #2`
+or `asks#2`. Every other comment is only a comment, as in `asks # 2`, `asks #second`, `asks 2 #3`
+and `on #2`.
+
 That's the team's first suggestion, except in two cases, where it picks by its rank as usual:
 
 - The latest that its radio has heard of another team is that it suggests that number, or has

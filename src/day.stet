@@ -17,6 +17,7 @@ pub table Mistake | message: LogLine {
   bad_name        | "a name has to be 1 to 20 ASCII letters, digits or hyphens"
   bad_place       | "a place has to be 1 to 20 ASCII letters, digits or hyphens"
   bad_number      | "expected nothing after asks, or one number from 1 to 999"
+  hash_number     | "the number after asks goes without #"
   bad_id          | "an identifier has to be written like 00AB-1234-5678-9DEF"
   late_radio      | "the roster has to come before the events"
   repeated_name   | "this name is already on the roster"
@@ -50,11 +51,11 @@ pub fn Day.new() -> Day { Day {} }
 // This takes bytes, since a comment needn't be UTF-8.
 pub fn Day.add_line(edit self, line: [u8]) {
   @line_count += 1
-  (content, _) = line.cut('#')
+  (content, comment) = line.cut('#')
   words = content.words().list()
   first = words.first() else return
 
-  (if first == "radio" { @add_radio(words) } else { @add_step(words) }) catch mistake {
+  (if first == "radio" { @add_radio(words) } else { @add_step(words, comment) }) catch mistake {
     fail WrongLine { number: @line_count, mistake }
   }
 }
@@ -74,11 +75,12 @@ fn Day.add_radio(edit self, words: [[u8]]) {
   for seat, member in @members { @seats[member.name] = seat }
 }
 
-fn Day.add_step(edit self, words: [[u8]]) {
+fn Day.add_step(edit self, words: [[u8]], comment: [u8]?) {
   tick = words[0].parse_digits_max(10, last_tick) else fail Mistake.bad_start
   action: Action = match words {
     [_, _, "on"] => :on
     [_, _, "off"] => :off
+    [_, _, "asks"] if comment is some(['0'..='9', ..]) => fail Mistake.hash_number
     [_, _, "asks"] => :asks(none)
     [_, _, "asks", number] => :asks(parse_number(number) else fail Mistake.bad_number)
     [_, _, "asks", ..] => fail Mistake.bad_number
