@@ -558,6 +558,94 @@ test "a post lands after its sender has gone home without a number" with scenari
   })
 }
 
+test "a team's first post is too late for a radio that switches off a tick later" with scenarios {
+  file = """
+    radio Ash 0000-0000-0000-0001
+    radio Truck 0000-0000-0000-0002
+    0 Ash on
+    0 Truck on
+    0 Ash asks
+    1 Truck off
+    10 Ash off
+    500 Ash moves home
+
+    """
+  expected = """
+    Roster of 2: 1 team, 1 on standby, 0 absent. A majority is 2.
+
+    Team Ash
+      tick   0  switches on
+      tick   0  attempt 1: suggests 1
+      tick  10  switches off
+      tick 500  moves to home
+
+    Call numbers
+        -  Ash  switched off without a number
+
+    0 of 1 team settled.
+    The run ended at tick 500.
+    Messages: 0 heard (0 of them twice), 0 lost, 1 out of reach.
+    Gaps in cover: 1-500.
+
+    """
+  with_tool(() => {
+    expect run_day(file, "--loss 0 --repeats 0 --seed 13")
+      == CommandResult { exit_code: 1, stdout: expected }
+  })
+}
+
+test "no post has landed by the end of the tick in which its team asked" with scenarios {
+  file = """
+    radio Ash 0000-0000-0000-0001
+    radio Elm 0000-0000-0000-0002
+    radio Fir 0000-0000-0000-0003
+    radio Oak 0000-0000-0000-0004
+    0 Ash on
+    0 Elm on
+    0 Fir on
+    0 Oak on
+    7 Ash asks
+    7 Elm asks
+    7 Fir asks
+    7 Oak asks
+
+    """
+  expected = """
+    Roster of 4: 4 teams, 0 on standby, 0 absent. A majority is 3.
+
+    Team Ash
+      tick 0  switches on
+      tick 7  attempt 1: suggests 1
+
+    Team Elm
+      tick 0  switches on
+      tick 7  attempt 1: suggests 1
+
+    Team Fir
+      tick 0  switches on
+      tick 7  attempt 1: suggests 1
+
+    Team Oak
+      tick 0  switches on
+      tick 7  attempt 1: suggests 1
+
+    Call numbers
+        -  Ash  still waiting, with 1 of the 3 radios it needs
+        -  Elm  still waiting, with 1 of the 3 radios it needs
+        -  Fir  still waiting, with 1 of the 3 radios it needs
+        -  Oak  still waiting, with 1 of the 3 radios it needs
+
+    0 of 4 teams settled.
+    The run ended at tick 7.
+    Messages: 0 heard (0 of them twice), 0 lost, 0 out of reach.
+    Gaps in cover: none.
+
+    """
+  with_tool(() => {
+    expect run_day(file, "--patience 0") == CommandResult { exit_code: 1, stdout: expected }
+  })
+}
+
 test "a wrong day is refused with its first wrong line, counting blank ones" with scenarios {
   repeated = """
     # Our radios

@@ -548,3 +548,18 @@ test "on a day, the seed decides which messages are lost and repeated" {
   expect run(settings, plan).traffic == traffic
   expect run(Settings { ..settings, seed: 2 }, plan).traffic != traffic
 }
+
+test "on a day, a team's first post and its reply take at least 2 ticks, and 6 on average" {
+  plan = day_of([
+    "radio Ash 0000-0000-0000-0001",
+    "radio Truck 0000-0000-0000-0002",
+    "0 Ash on",
+    "0 Truck on",
+    "0 Ash asks",
+  ])
+  ticks = List.filled_by(1000, seed => run(Settings { loss: 0, repeats: 0, seed }, plan).now)
+
+  // This allows three standard deviations.
+  expect 5671 <= ticks.sum() <= 6329
+  expect ticks.min() == 2
+}
