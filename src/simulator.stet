@@ -6,6 +6,7 @@ import ./board { CallNumber, Seat, Suggestion }
 import ./cover { Gaps, has_cover, is_covered }
 import ./day { Action, Day }
 import ./fleet { Fleet }
+import ./radio { Message }
 import ./roster { Member }
 import ./settings { Percent, Settings }
 
@@ -81,12 +82,15 @@ pub type Simulation {
   steps_taken: Size = 0,
   planned_restarts: List<Restart> = [],  // The next one is last.
   landing_ticks: List<Tick> = [],  // In a steady run, there's one for each message in the air.
+  air_at_start: ProofOnly<List<Message>> = proof_only([]),  // as it was when this tick began
   settings: Settings,
   rng: random.Rng,
 }
   // No run is larger than this, since its memory grows with the cube of the count of teams.
   claim @devices.size == @fleet.radios.size <= 500
   claim @planned_restarts.size <= 100_000
+
+  claim if @settings.steady { @landing_ticks.size <= @fleet.air.size }
 
 // Runs until all that's planned has happened and no team that's on is waiting, or else patience
 // runs out. Without a day, the roster and the plan are drawn from the seed.
@@ -181,12 +185,15 @@ fn Simulation.run_tick(edit self) {
     }
   }
 
+  @air_at_start = proof_only(@fleet.air)
   @follow_plan()
   @exchange_messages()
   if edit @gaps is some(gaps) and not has_cover(@devices, @now) { gaps.add(@now) }
 }
 
 fn Simulation.follow_plan(edit self) {
+  claim (old @fleet.air).is_prefix_of(@fleet.air)
+
   while @day is some(day) and day.steps.get(@steps_taken) is some(next) and next.tick == @now {
     @act(next.seat, next.action)
     @steps_taken += 1
@@ -212,7 +219,16 @@ spec fn Simulation.is_quiet_since(self, earlier: Simulation) -> Bool {
     }
 }
 
+// The first `count` messages in the air have been there, in those positions, since the tick began.
+spec fn Simulation.are_from_earlier_ticks(self, count: Int) -> Bool {
+  count <= @air_at_start.size
+    and count <= @fleet.air.size
+    and every index in 0..count { @fleet.air[index] == @air_at_start[index] }
+}
+
 fn Simulation.exchange_messages(edit self) {
+  proved require @are_from_earlier_ticks(@air_at_start.size)
+  proved require if @settings.steady { @landing_ticks.size <= @air_at_start.size }
   claim @is_quiet_since(old self)
 
   if @settings.steady { @land_in_order() } else { @land_at_random() }
@@ -281,6 +297,7 @@ fn Simulation.run_team(edit self, seat: Seat) {
 
 // Nothing reorders the air in a steady run, so the messages that are due are at its front.
 fn Simulation.land_in_order(edit self) {
+  proved require @are_from_earlier_ticks(@landing_ticks.size)
   claim @is_quiet_since(old self)
 
   due = @landing_ticks.partition_point(tick => tick <= @now)
@@ -295,6 +312,7 @@ fn Simulation.land_in_order(edit self) {
 }
 
 fn Simulation.land_at_random(edit self) {
+  proved require not @settings.steady and @are_from_earlier_ticks(@air_at_start.size)
   claim @is_quiet_since(old self)
 
   // Going backward, a discard can only move a message that has had its turn, or was sent just now.
@@ -304,6 +322,7 @@ fn Simulation.land_at_random(edit self) {
 }
 
 fn Simulation.land(edit self, index: Size) {
+  proved require not @settings.steady and @are_from_earlier_ticks(index + 1)
   claim @is_quiet_since(old self)
 
   @try_to_deliver(index)
@@ -311,6 +330,8 @@ fn Simulation.land(edit self, index: Size) {
 }
 
 fn Simulation.try_to_deliver(edit self, index: Size) {
+  // No message lands in the tick in which it was sent.
+  proved require @are_from_earlier_ticks(index + 1)
   claim @is_quiet_since(old self)
 
   if @happens(@settings.loss) {

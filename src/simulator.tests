@@ -511,6 +511,32 @@ test "on any day, a radio that's off sends and hears nothing, and none hears ano
   })
 }
 
+test "on any day, a tick lands only what was in the air, so an attempt takes at least 2 ticks" (
+  loss: Loss,
+  repeats: Percent,
+  seed: Int,
+  steady: Bool,
+) {
+  plan = day_of(draw_lines(seed))
+  settings = Settings { loss, repeats, patience: 30, seed, steady }
+  finished = run(settings, plan)
+  watch(Simulation.of_day(plan, settings), finished, (earlier, later) => {
+    expect later.fleet.air.size >= later.messages_sent() - earlier.messages_sent()
+  })
+
+  for device in finished.devices {
+    var began_at = 0
+    for entry in device.history {
+      match entry.event {
+        :suggested(_) => began_at = entry.tick
+        :clashed(_, _, _) | :settled(_) =>
+          expect entry.tick >= began_at + 2 or plan.members.size == 1
+        else => {}
+      }
+    }
+  }
+}
+
 test "after any day, every team has its own number once all the radios gather" (
   loss: Loss,
   repeats: Percent,
