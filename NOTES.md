@@ -31,6 +31,7 @@ named numbers would mend that, but it changes SPEC.md's promise, which is for th
     Otherwise it picks by its rank. A radio can't count teams that it hasn't heard of.
 12. A day in which nobody names a number, and a run without `--day`, aren't affected by naming.
 13. A day gives the same report, or the same mistake, whichever line ends it's saved with.
+14. No message lands in the tick in which it was sent.
 
 ## Other rules
 - A team takes part from its first suggestion. A radio on standby counts toward a majority, but asks
@@ -41,7 +42,8 @@ named numbers would mend that, but it changes SPEC.md's promise, which is for th
   under the same identifier, since others rely on what it told them.
 - A majority is over half of the whole roster, including absent radios. A team counts itself.
 - A team goes on answering others after it settles.
-- Without `--steady`, a message takes 3 ticks on average, and may overtake others.
+- Without `--steady`, a message takes at least 1 tick, and 3 on average, and may overtake others. So
+  do a team's first posts.
 - A message that lands while its receiver is off or out of range is gone, and is counted as "out of
   reach", unless `--loss` took it first.
 - With `--steady`, a repeated message is heard twice in a row. If hearing a post starts a team's

@@ -263,6 +263,10 @@ heard. While messages land and teams post again, a radio that's off doesn't chan
 new. That a radio is on when it asks is checked on every call. That messages within reach do get
 through is only tested.
 
+**No message lands in the tick in which it was sent** (src/simulator.stet), with or without a day or
+`--steady`. A tick lands only messages that were in the air when it began. That they take 3 ticks on
+average is only tested.
+
 **A tick is in a gap exactly if it ends with no place having a majority switched on**
 (src/cover.stet, src/simulator.stet). The gaps are whole and in order. This is proved for each tick
 that's run. That a day starts with no gaps, and runs every tick from 0, is only tested.

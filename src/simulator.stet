@@ -186,8 +186,9 @@ fn Simulation.run_tick(edit self) {
   }
 
   @air_at_start = proof_only(@fleet.air)
+  carried_over = @fleet.air.size  // A team that asks now adds its posts, which can't land yet.
   @follow_plan()
-  @exchange_messages()
+  @exchange_messages(carried_over)
   if edit @gaps is some(gaps) and not has_cover(@devices, @now) { gaps.add(@now) }
 }
 
@@ -226,12 +227,12 @@ spec fn Simulation.are_from_earlier_ticks(self, count: Int) -> Bool {
     and every index in 0..count { @fleet.air[index] == @air_at_start[index] }
 }
 
-fn Simulation.exchange_messages(edit self) {
-  proved require @are_from_earlier_ticks(@air_at_start.size)
-  proved require if @settings.steady { @landing_ticks.size <= @air_at_start.size }
+fn Simulation.exchange_messages(edit self, carried_over: Size) {
+  proved require @are_from_earlier_ticks(carried_over)
+  proved require if @settings.steady { @landing_ticks.size <= carried_over }
   claim @is_quiet_since(old self)
 
-  if @settings.steady { @land_in_order() } else { @land_at_random() }
+  if @settings.steady { @land_in_order() } else { @land_at_random(carried_over) }
 
   for seat in 0..@devices.size {
     if @devices[seat].member.role is :team and @devices[seat].is_on(@now) { @run_team(seat) }
@@ -311,12 +312,12 @@ fn Simulation.land_in_order(edit self) {
   @landing_ticks.remove_range(0, due)
 }
 
-fn Simulation.land_at_random(edit self) {
-  proved require not @settings.steady and @are_from_earlier_ticks(@air_at_start.size)
+fn Simulation.land_at_random(edit self, carried_over: Size) {
+  proved require not @settings.steady and @are_from_earlier_ticks(carried_over)
   claim @is_quiet_since(old self)
 
-  // Going backward, a discard can only move a message that has had its turn, or was sent just now.
-  for index in reverse 0..@fleet.air.size {
+  // Going backward, a discard can only move a message that has had its turn, or was sent this tick.
+  for index in reverse 0..carried_over {
     if @rng.below(mean_delay) == 0 { @land(index) }
   }
 }
