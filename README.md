@@ -172,7 +172,7 @@ day has at most 500 radios and 100,000 `off` events.
 
 500 teams that ask at once, with 100,000 `off` events spread over a million ticks, take about 9 s
 and 1 GB, or 2 GB with `--steady`. A waiting team posts again whenever it's switched on, so
-switching all 500 off and on in every tick is far worse: 70 s and 4.3 GB, or 7.5 GB with `--steady`,
+switching all 500 off and on in every tick is far worse: 65 s and 4.5 GB, or 7.5 GB with `--steady`,
 and more with a lower `--loss` or a higher `--repeats`.
 
 ## Asking for yesterday's number
@@ -205,12 +205,13 @@ Call numbers
 ```
 
 **To keep the most numbers, switch the radios on first, and ask in order of number, lowest first.**
-This is how many of 14 teams got yesterday's number in 200 rehearsals of each kind, asking 20 ticks
-apart on the default channel:
+This is how many of 14 teams got yesterday's number in 2,000 rehearsals of each kind, asking 20
+ticks apart on the default channel. Yesterday's numbers came from a day on which each radio switched
+on as it asked:
 
 | | Asking in any order | Lowest number first |
 |-|-|-|
-| Each radio switches on as it asks | 12% | 13% |
+| Each radio switches on as it asks | 12% | 14% |
 | All are on before the first asks | 36% | 99% |
 
 ## What's proved
