@@ -802,6 +802,19 @@ test "with a day, a setting that it replaces is refused by name, whatever its va
   })
 }
 
+const second_day_refusal = CommandResult {
+  exit_code: 2,
+  stderr: "callsigns: --day can't be given more than once (see --help)\n",
+}
+
+test "a second --day is refused by name" with scenarios {
+  with_tool(() => {
+    write_file("monday.txt", "radio Ash 0000-0000-0000-0001\n0 Ash on\n0 Ash asks\n")
+    write_file("tuesday.txt", "radio Elm 0000-0000-0000-0001\n0 Elm on\n0 Elm asks\n")
+    expect run_command("--day monday.txt --day tuesday.txt") == second_day_refusal
+  })
+}
+
 test "a day takes the other settings, and its file can be named like an option" with scenarios {
   with_tool(() => {
     write_file("--teams", "")
