@@ -815,6 +815,40 @@ test "a second --day is refused by name" with scenarios {
   })
 }
 
+test "every day that's given is run, or else the command is refused, and other options may repeat" (
+  seed: Int,
+) with scenarios {
+  var rng = random.new(seed), given = List<Text>(), latest = Map<Text, Text>(), day_count = 0
+  for _ in 0..rng.between(1, 6) {
+    name = ["--day", "--day", "--seed", "--loss", "--steady"][rng.below(5)]
+    value = if name == "--day" {
+      ["monday.txt", "tuesday.txt", "missing.txt", "--day"][rng.below(4)]
+    } else {
+      ["0", "30"][rng.below(2)]
+    }
+
+    joint = if value.starts_with("-") or rng.below(2) == 0 { "=" } else { " " }
+    option = if name == "--steady" { "{name}" } else { "{name}{joint}{value}" }
+    given.push(option)
+    latest[name] = option
+    if name == "--day" { day_count += 1 }
+  }
+
+  with_tool(() => {
+    write_file("monday.txt", three_on + "0 Ash asks")
+    write_file("tuesday.txt", three_on + "0 Elm asks")
+    write_file("--day", three_on + "0 Fir asks")
+    outcome = run_command(given.join(" "))
+    if day_count > 1 {
+      expect outcome == second_day_refusal
+    } else {
+      expect outcome == run_command(latest.values().join(" "))
+      expect outcome.exit_code
+        == if given.any(option => option.ends_with("missing.txt")) { 2 } else { 0 }
+    }
+  })
+}
+
 test "a day takes the other settings, and its file can be named like an option" with scenarios {
   with_tool(() => {
     write_file("--teams", "")
