@@ -51,6 +51,7 @@ named numbers would mend that, but it changes SPEC.md's promise, which is for th
 - A waiting team posts again every 12 ticks, to the radios that haven't answered this attempt.
 - After a restart, a waiting team keeps its suggestion, and gathers its majority again as soon as
   it's back on.
+- If an option other than `--day` is repeated, its last value counts.
 - Histories are printed in order of arrival or of asking, and then the call numbers in order, with
   teams that have none last. What happens to a radio on standby isn't printed.
 

@@ -166,9 +166,9 @@ post again. The run ends once the events are over and no team that's on is waiti
 without a number", and makes the exit code 1.
 
 `--loss`, `--repeats`, `--seed`, `--patience` and `--steady` work with `--day`, and the other
-settings are refused. A wrong file is refused before anything runs, with its first wrong line and
-why. A name or an identifier can't be on the roster twice, `on` and `off` have to alternate, and a
-day has at most 500 radios and 100,000 `off` events.
+settings are refused. So is a second `--day`, even for the same file. A wrong file is refused before
+anything runs, with its first wrong line and why. A name or an identifier can't be on the roster
+twice, `on` and `off` have to alternate, and a day has at most 500 radios and 100,000 `off` events.
 
 500 teams that ask at once, with 100,000 `off` events spread over a million ticks, take about 9 s
 and 1 GB, or 2 GB with `--steady`. A waiting team posts again whenever it's switched on, so

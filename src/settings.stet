@@ -55,15 +55,20 @@ pub fn from_command_line() -> Options {
 }
 
 fn clash_with_day() -> cli.Error? {
-  if not is_given("--day") { return none }
+  day_count = times_given("--day")
+  if day_count == 0 { return none }
+  if day_count > 1 {
+    return cli.invalid("callsigns", "--day can't be given more than once")
+  }
 
-  option = try replaced_by_day.first_where(name => is_given(name))
+  option = try replaced_by_day.first_where(name => times_given(name) > 0)
   cli.invalid("callsigns", "{system.unquoted_line(option)} can't be used with --day")
 }
 
-// Settings can't tell an option that's given at its default from one that's left out. A value can't
-// be mistaken for an option here, since one that starts with a dash has to be joined to its name.
-fn is_given(option: Str) -> Bool { Env.args().any(argument => argument.cut('=').0 == option) }
+// Options keeps only an option's last value, and can't tell one that's given at its default from
+// one that's left out. A value can't be mistaken for an option here, since one that starts with a
+// dash has to be joined to its name.
+fn times_given(option: Str) -> Size { Env.args().count(argument => argument.cut('=').0 == option) }
 
 // A figure that's too large for a Size is refused before the limits above are checked, in words
 // that don't give them. Their messages are repeated here, since a `where` can't use a constant.
