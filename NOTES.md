@@ -17,7 +17,10 @@ named numbers would mend that, but it changes SPEC.md's promise, which is for th
 3. Every number is at least 1, and below twice the count of teams that have taken part so far.
 4. A team that can't reach a majority of the roster keeps waiting. It doesn't settle or give up.
    Answers that it gathers in different places add up, so it can settle during a gap in cover.
-5. A team that can keep reaching a majority gets a number in the end.
+5. With `--steady --loss 0`, a waiting team that's in one place with a majority for 15 ticks in a
+   row, all on and none switching or moving, settles or begins its next attempt within those ticks.
+   Shorter visits promise nothing, however many there are. On any channel that lets messages
+   through, a team that stays with a majority gets a number in the end.
 6. The tick after "settled by" is that of the latest "settles on" line in the histories.
 7. No run starts with more than 500 radios or 100,000 restarts, and none within those limits is
    refused for its size. In a day, each `off` is a restart. These limits are the simulator's: rules

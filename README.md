@@ -165,6 +165,16 @@ post again. The run ends once the events are over and no team that's on is waiti
 `--patience` ticks after the last event. A waiting team that ends up off is listed as "switched off
 without a number", and makes the exit code 1.
 
+**Make a visit last at least 15 ticks.** With `--steady --loss 0`, a waiting team that's in one place
+with a majority for 15 ticks in a row, all on and none switching or moving, settles or begins its
+next attempt within those ticks. The team counts toward that majority, and a visit from
+`4 Truck moves hill` to `19 Truck moves base` is just long enough. After a clash, the team may need
+another visit.
+
+Shorter visits can all be missed if they repeat in a multiple of 12 ticks, since a waiting team
+posts every 12 ticks. If Elm asks at tick 0, and the truck that it needs comes for 14 ticks in every
+60, from tick 4, Elm never gets a number.
+
 `--loss`, `--repeats`, `--seed`, `--patience` and `--steady` work with `--day`, and the other
 settings are refused. So is a second `--day`, even for the same file. A wrong file is refused before
 anything runs, with its first wrong line and why. A name or an identifier can't be on the roster
@@ -285,6 +295,8 @@ there's one exactly if the histories have a settlement.
   some of which hold back each message that would let a team settle. For a roster of three teams,
   they also try every order of joining, with or without a named number, and hearing each other's
   current boards, with no restarts or late messages.
+- That 15 ticks with a majority end an attempt, with `--steady --loss 0`. The tests try drawn days,
+  and a visit that starts at each of the 12 ticks between a team's posts.
 - The simulator: when teams arrive and post again, which radios restart and how long they're off,
   how messages are lost, delayed and repeated, what the ridge blocks and until when, and when a run
   ends.

@@ -646,6 +646,51 @@ test "no post has landed by the end of the tick in which its team asked" with sc
   })
 }
 
+const elm_on_the_hill = """
+  radio Elm 0000-0000-0000-0001
+  radio Truck 0000-0000-0000-0002
+  0 Elm moves hill
+  0 Elm on
+  0 Truck on
+  0 Elm asks
+
+  """
+
+test "a visit of 15 ticks is enough, though it starts just too late for a post" with scenarios {
+  expected = """
+    Roster of 2: 1 team, 1 on standby, 0 absent. A majority is 2.
+
+    Team Elm
+      tick  0  moves to hill
+      tick  0  switches on
+      tick  0  attempt 1: suggests 1
+      tick 18  settles on 1
+
+    Call numbers
+        1  Elm
+
+    1 of 1 team settled by tick 18. The highest number is 1, and the limit is 1.
+    The run ended at tick 19.
+    Messages: 2 heard (0 of them twice), 0 lost, 1 out of reach.
+    Gaps in cover: 0-3, 19-19.
+
+    """
+  with_tool(() => {
+    expect run_day(elm_on_the_hill + "4 Truck moves hill\n19 Truck moves base\n")
+      == CommandResult { stdout: expected }
+  })
+}
+
+test "visits of 14 ticks in every 60 can all be missed" with scenarios {
+  visits =
+    List.filled_by(100, n => "{60 * n + 4} Truck moves hill\n{60 * n + 18} Truck moves base\n")
+  with_tool(() => {
+    outcome = run_day(elm_on_the_hill + visits.join(""))
+    expect outcome.exit_code == 1
+    expect outcome.stdout.contains("Elm  still waiting, with 1 of the 2 radios it needs")
+  })
+}
+
 test "a wrong day is refused with its first wrong line, counting blank ones" with scenarios {
   repeated = """
     # Our radios

@@ -563,6 +563,71 @@ test "after any day, every team has its own number once all the radios gather" (
   }
 }
 
+// Whether a radio is on at this place for 15 ticks, from just after the events of the first, and
+// neither switches nor moves. This goes by the file alone.
+fn stays_15_ticks(plan: Day, seat: Seat, place: Str, first: Tick) -> Bool {
+  is_on_at(plan, seat, first) and place_at(plan, seat, first) == place and plan.steps.all(step => {
+    step.seat != seat or step.action is :asks(_) or not (first < step.tick < first + 15)
+  })
+}
+
+// Expects each 15 ticks that a waiting team spends with a majority to end an attempt.
+fn check_visits(plan: Day, repeats: Percent, seed: Int) {
+  simulation = run(Settings { steady: true, loss: 0, repeats, patience: 30, seed }, plan)
+  seats = List.filled_by(plan.members.size, seat => Seat(seat))
+  for team in simulation.teams {
+    history = simulation.devices[team].history
+    asked = history.first_where(entry => entry.event is :suggested(_)) else panic("it has asked")
+    ends = history.filter(entry => entry.event is :settled(_) | :clashed(_, _, _))
+    last_start = simulation.devices[team].settled_tick() else (simulation.now - 14)
+    for first in asked.tick..=last_start {
+      place = place_at(plan, team, first)
+      company = seats.filter(seat => stays_15_ticks(plan, seat, place, first))
+      if company.has(team) and 2 * company.size > seats.size {
+        expect ends.any(entry => first <= entry.tick < first + 15)
+      }
+    }
+  }
+}
+
+test "on any steady day with no losses, 15 ticks with a majority end a team's attempt" (
+  repeats: Percent,
+  seed: Int,
+) {
+  check_visits(day_of(draw_lines(seed)), repeats, seed)
+}
+
+test "15 ticks with a majority end an attempt, whenever they start and whatever came just before" {
+  (earlier, at_start) = each(
+    ("Ash on", "Ash off"),
+    ("Elm off", "Elm on"),
+    ("Elm moves quarry", "Elm moves hill"),
+    ("Oak off", "Oak on"),
+    ("Oak asks", "Ash on"),
+  )
+  (lead, repeats) = (each(0..=7), each(0, 100))
+  for first in 10..22 {
+    var plan = day_of([
+      "radio Elm 0000-0000-0000-0001",
+      "radio Oak 0000-0000-0000-0002",
+      "radio Fir 0000-0000-0000-0003",
+      "radio Ash 0000-0000-0000-0004",
+      "0 Elm moves hill",
+      "0 Oak moves hill",
+      "0 Elm on",
+      "0 Oak on",
+      "0 Fir on",
+      "0 Elm asks",
+    ])
+
+    plan.add_line("{first - lead} {earlier}")
+    plan.add_line("{first} {at_start}")
+    plan.add_line("{first} Fir moves hill")
+    plan.add_line("{first + 15} Fir moves base")
+    check_visits(plan, repeats, 1)
+  }
+}
+
 test "on a day, the seed decides which messages are lost and repeated" {
   var plan = day_of(List.filled_by(40, n => "radio R{n} {roster.id_text(u64(n))}"))
   for n in 0..40 { plan.add_line("0 R{n} on") }
