@@ -1,15 +1,7 @@
 # Notes
 
 ## Open questions
-**Should a named number be allowed above the limit?** The ticket makes any free number up to 999 a
-team's first suggestion, but SPEC.md keeps numbers below twice the count of teams that have taken
-part (rule 3). If the day's first team names 7, they can't both hold. The ticket doesn't mention the
-limit, so the limit stays, and that team picks as if it had named nothing (rule 11).
-
-So the first team to ask always suggests 1, and a radio that has just switched on has heard of
-nobody, so it can't use a named number above 1 either, however many teams there really are. If crews
-switch on only as they ask, naming hardly helps: README.md has the figures. Lifting the limit for
-named numbers would mend that, but it changes SPEC.md's promise, which is for the owner to do.
+None.
 
 ## Rules that must always hold
 1. No two teams ever settle on the same number.
