@@ -302,11 +302,7 @@ fn Simulation.land_in_order(edit self) {
   claim @is_quiet_since(old self)
 
   due = @landing_ticks.partition_point(tick => tick <= @now)
-  for index in 0..due {
-    invariant @is_quiet_since(old self)
-
-    @try_to_deliver(index)
-  }
+  for index in 0..due { @try_to_deliver(index) }
 
   @fleet.discard_first(due)
   @landing_ticks.remove_range(0, due)
