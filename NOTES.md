@@ -37,8 +37,8 @@ None.
   under the same identifier, since others rely on what it told them.
 - A majority is over half of the whole roster, including absent radios. A team counts itself.
 - A team goes on answering others after it settles.
-- Without `--steady`, a message takes at least 1 tick, and 3 on average, and may overtake others. So
-  do a team's first posts.
+- Without `--steady`, every message, including a team's first posts, takes at least 1 tick, and 3 on
+  average. It may overtake others.
 - A message that lands while its receiver is off or out of range is gone, and is counted as "out of
   reach", unless `--loss` took it first.
 - With `--steady`, a repeated message is heard twice in a row. If hearing a post starts a team's

@@ -144,9 +144,8 @@ events, no place has a majority of the roster switched on.
 
 The roster comes first, and then the events, whose ticks go from 0 to 1,000,000 and never go down.
 Names and places are 1 to 20 ASCII letters, digits or hyphens, and case matters. Identifiers can be
-in either case, and decide rank. Blank lines, extra white space and comments are ignored. A
-comment runs from `#` to the end of its line, and a line ends with LF, CR LF or CR alone, in any
-mix.
+in either case, and decide rank. Blank lines, extra white space and comments are ignored. A comment
+runs from `#` to the end of its line, and a line ends with LF, CR LF or CR alone, in any mix.
 
 | Event | |
 |-|-|
@@ -165,11 +164,11 @@ post again. The run ends once the events are over and no team that's on is waiti
 `--patience` ticks after the last event. A waiting team that ends up off is listed as "switched off
 without a number", and makes the exit code 1.
 
-**Make a visit last at least 15 ticks.** With `--steady --loss 0`, a waiting team that's in one place
-with a majority for 15 ticks in a row, all on and none switching or moving, settles or begins its
-next attempt within those ticks. The team counts toward that majority, and a visit from
-`4 Truck moves hill` to `19 Truck moves base` is just long enough. After a clash, the team may need
-another visit.
+**Make a visit last at least 15 ticks.** With `--steady --loss 0`, a waiting team that's in one
+place with a majority for 15 ticks in a row, all on and none switching or moving, settles or begins
+its next attempt within those ticks, unless `--patience` ends the run first. The team counts toward
+that majority, and a visit from `4 Truck moves hill` to `19 Truck moves base` is just long enough.
+After a clash, the team may need another visit.
 
 Shorter visits can all be missed if they repeat in a multiple of 12 ticks, since a waiting team
 posts every 12 ticks. If Elm asks at tick 0, and the truck that it needs comes for 14 ticks in every
@@ -195,7 +194,7 @@ names no number is a wrong line if its comment has a digit straight after the `#
 or `asks#2`. Every other comment is only a comment, as in `asks # 2`, `asks #second`, `asks 2 #3`
 and `on #2`.
 
-That's the team's first suggestion, except in two cases, where it picks by its rank as usual:
+A named number is the team's first suggestion, except in two cases, where it picks by its rank:
 
 - The latest that its radio has heard of another team is that it suggests that number, or has
   settled on it.
@@ -275,8 +274,8 @@ new. That a radio is on when it asks is checked on every call. That messages wit
 through is only tested.
 
 **No message lands in the tick in which it was sent** (src/simulator.stet), with or without a day or
-`--steady`. A tick lands only messages that were in the air when it began. That they take 3 ticks on
-average is only tested.
+`--steady`. A tick lands only messages that were in the air when it began. That each tick is run just
+once, and that messages take 3 ticks on average, are only tested.
 
 **A tick is in a gap exactly if it ends with no place having a majority switched on**
 (src/cover.stet, src/simulator.stet). The gaps are whole and in order. This is proved for each tick

@@ -90,6 +90,7 @@ pub type Simulation {
   claim @devices.size == @fleet.radios.size <= 500
   claim @planned_restarts.size <= 100_000
 
+  // A steady run notes landing ticks only for messages that have been sent.
   claim if @settings.steady { @landing_ticks.size <= @fleet.air.size }
 
 // Runs until all that's planned has happened and no team that's on is waiting, or else patience
