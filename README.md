@@ -274,8 +274,8 @@ new. That a radio is on when it asks is checked on every call. That messages wit
 through is only tested.
 
 **No message lands in the tick in which it was sent** (src/simulator.stet), with or without a day or
-`--steady`. A tick lands only messages that were in the air when it began. That each tick is run just
-once, and that messages take 3 ticks on average, are only tested.
+`--steady`. A tick lands only messages that were in the air when it began. That each tick is run
+just once, and that messages take 3 ticks on average, are only tested.
 
 **A tick is in a gap exactly if it ends with no place having a majority switched on**
 (src/cover.stet, src/simulator.stet). The gaps are whole and in order. This is proved for each tick
