@@ -4,9 +4,11 @@
 None.
 
 ## Rules that must always hold
-1. No two teams ever settle on the same number.
-2. Once a team has settled, its number never changes, even if its radio restarts.
-3. Every number is at least 1, and below twice the count of teams that have taken part so far.
+1. No two teams ever settle on the same number, whatever numbers they name.
+2. Once a team has settled, its number never changes, even if its radio restarts or another team
+   names that number.
+3. Every number is at least 1, and below twice the count of teams that have taken part so far. A
+   team takes part from its first suggestion.
 4. A team that can't reach a majority of the roster keeps waiting. It doesn't settle or give up.
    Answers that it gathers in different places add up, so it can settle during a gap in cover.
 5. With `--steady --loss 0`, a waiting team that's in one place with a majority for 15 ticks in a
@@ -20,34 +22,24 @@ None.
 8. A radio that's off sends and hears nothing, and nothing is heard from another place.
 9. A tick of a day's run is in a listed gap exactly when, after that tick's events, no place has a
    majority of the roster switched on.
-10. Naming a number never takes it from a team that has settled on it, and gives no priority.
-11. A team first suggests the number that it named exactly if, as far as its radio has heard, no
+10. A team first suggests the number that it named exactly if, as far as its radio has heard, no
     other team has that number, and it's below twice the count of teams, including this one.
-    Otherwise it picks by its rank. A radio can't count teams that it hasn't heard of.
-12. A day in which nobody names a number, and a run without `--day`, aren't affected by naming.
-13. A day gives the same report, or the same mistake, whichever line ends it's saved with.
-14. No message lands in the tick in which it was sent.
+    Otherwise it picks by its rank. Naming decides only that first suggestion: it gives no priority,
+    and the team doesn't go back to the number later, unless its rank leads there.
+11. A day gives the same report, or the same mistake, whichever line ends it's saved with.
+12. No message lands in the tick in which it was sent, not even a team's first posts. Without
+    `--steady`, a message takes 3 ticks on average, and may overtake others.
 
 ## Other rules
-- A team takes part from its first suggestion. A radio on standby counts toward a majority, but asks
-  for no number, and isn't a team that has taken part.
-- A team that has settled isn't a contender. Its number stays taken, but a radio that knows it has
-  settled leaves it out of the ranking, so latecomers get smaller numbers.
-- A restart loses a radio's memory, and keeps its disk. A radio whose disk is wiped must not rejoin
-  under the same identifier, since others rely on what it told them.
-- A majority is over half of the whole roster, including absent radios. A team counts itself.
-- A team goes on answering others after it settles.
-- Without `--steady`, every message, including a team's first posts, takes at least 1 tick, and 3 on
-  average. It may overtake others.
-- A message that lands while its receiver is off or out of range is gone, and is counted as "out of
-  reach", unless `--loss` took it first.
+- A radio whose disk is wiped must not rejoin under the same identifier, since others rely on what
+  it told them.
+- A message that `--loss` takes is counted as lost, even if its receiver was out of reach.
 - With `--steady`, a repeated message is heard twice in a row. If hearing a post starts a team's
   next attempt, its new posts go out before its reply.
-- A waiting team posts again every 12 ticks, to the radios that haven't answered this attempt.
-- After a restart, a waiting team keeps its suggestion, and gathers its majority again as soon as
-  it's back on.
+- A waiting team that comes back on, after a restart or an `off`, posts in that same tick, once the
+  messages have landed.
 - If an option other than `--day` is repeated, its last value counts.
-- Histories are printed in order of arrival or of asking, and then the call numbers in order, with
+- Histories are printed in the order that the teams asked, and then the call numbers in order, with
   teams that have none last. What happens to a radio on standby isn't printed.
 
 Without `--day`:
@@ -60,13 +52,7 @@ Without `--day`:
   else `--patience` ticks after the last of those. That ends only the watching: no radio gives up.
 
 With `--day`:
-- Teams that ask in the same tick post, and are printed, in the file's order.
-- A waiting team that switches on is due in that tick, so it posts after the messages have landed.
-- What a radio sent before it switched off still lands, and reaches the place where it is by then.
-- A radio that's on for only part of one tick's events is on standby, though it gives no cover.
 - A move to the place where a radio already is counts as an event, and is printed.
-- A named number counts only when the team asks. If it's passed over then, or lost in a clash, the
-  team doesn't go back to it, though its rank may lead there.
 - "asks for 3" is printed even if the number is passed over. The history doesn't say why it was.
 - A file with no events, or with no radios either, is a day that ends at tick 0.
 - A tick is digits alone, and may have leading zeros. `radio` and the events' words are in lower
