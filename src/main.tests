@@ -2,8 +2,27 @@
 import random
 import server/scenarios { CommandResult, run_command, write_file }
 import ./model { draw_lines }
+import ./roster { id_text }
 
 fn with_tool(scene: fn()) { scenarios.run(main, autostart: false, scene) }
+
+fn run_day(file: [u8], options: Str = "--steady --loss 0 --repeats 0") -> CommandResult {
+  write_file("day.txt", file)
+  run_command("--day day.txt {options}")
+}
+
+fn refusal(message: Str) -> CommandResult {
+  CommandResult { exit_code: 2, stderr: "callsigns: {message}\n" }
+}
+
+fn option_refusal(message: Str) -> CommandResult { refusal("{message} (see --help)") }
+
+// A day's roster, with identifiers that rise in the order of these names.
+fn roster_of(names: [Str]) -> Text {
+  List.filled_by(names.size, at => "radio {names[at]} {id_text(u64(at + 1))}\n").join("")
+}
+
+const three_on = roster_of(["Ash", "Elm", "Fir"]) + "0 Ash on\n0 Elm on\n0 Fir on\n"
 
 test "it prints each team's attempts and final number" with scenarios {
   expected = """
@@ -258,27 +277,17 @@ test "an empty roster has nothing to settle" with scenarios {
 
 test "a wrong option is refused, with exit code 2" with scenarios {
   with_tool(() => {
-    expect run_command("--loss 101")
-      == CommandResult { exit_code: 2, stderr: "callsigns: --loss must be 0 to 100 (see --help)\n" }
-    expect run_command("--teams 2 --cut-off 3") == CommandResult {
-      exit_code: 2,
-      stderr: "callsigns: --cut-off is above --teams (see --help)\n",
-    }
-
+    expect run_command("--loss 101") == option_refusal("--loss must be 0 to 100")
+    expect run_command("--teams 2 --cut-off 3") == option_refusal("--cut-off is above --teams")
     expect run_command("--teams -1").exit_code == 2
     expect run_command("--leader 1").exit_code == 2
   })
 }
 
-const roster_refusal = CommandResult {
-  exit_code: 2,
-  stderr: "callsigns: --teams, --standby and --absent add up to more than 500 radios (see --help)\n",
-}
+const roster_refusal =
+  option_refusal("--teams, --standby and --absent add up to more than 500 radios")
 
-const restarts_refusal = CommandResult {
-  exit_code: 2,
-  stderr: "callsigns: --restarts is above 100,000 (see --help)\n",
-}
+const restarts_refusal = option_refusal("--restarts is above 100,000")
 
 test "a roster of more than 500 radios is refused, counting the defaults" with scenarios {
   with_tool(() => {
@@ -321,16 +330,16 @@ test "a figure that's wrong in another way isn't said to be over a limit" with s
     ("--standby 600x", "--standby has to be an integer"),
     ("--spread 9223372036854775808", "--spread is out of range"),
   )
-  with_tool(() => {
-    expect run_command(line)
-      == CommandResult { exit_code: 2, stderr: "callsigns: {message} (see --help)\n" }
-  })
+  with_tool(() => { expect run_command(line) == option_refusal(message) })
 }
 
-test "--help gives both limits" with scenarios {
+test "--help gives both limits, a day's lines, how to name a number and --steady" with scenarios {
   with_tool(() => {
     help = run_command("--help").stdout
     expect help.contains("at most 500 radios") and help.contains("at most 100,000 restarts")
+    expect help.contains("--day FILE") and help.contains("TICK NAME moves PLACE")
+    expect help.contains("TICK NAME asks NUMBER")
+    expect help.contains("--steady") and help.contains("exactly 3 ticks")
   })
 }
 
@@ -371,11 +380,6 @@ test "with --steady, every exchange takes 6 ticks" with scenarios {
     expect run_command("{roster} --steady --loss 0 --repeats 0")
       == CommandResult { stdout: expected }
   })
-}
-
-fn run_day(file: [u8], options: Str = "--steady --loss 0 --repeats 0") -> CommandResult {
-  write_file("day.txt", file)
-  run_command("--day day.txt {options}")
 }
 
 // This is the day in README.md.
@@ -440,12 +444,7 @@ test "the evening crew gets a number once someone is called back" with scenarios
 }
 
 test "answers from different places add up" with scenarios {
-  file = """
-    radio Truck 0000-0000-0000-0001
-    radio Depot 0000-0000-0000-0002
-    radio Scout 0000-0000-0000-0003
-    radio Spare-1 0000-0000-0000-0004
-    radio Spare-2 0000-0000-0000-0005
+  file = roster_of(["Truck", "Depot", "Scout", "Spare-1", "Spare-2"]) + """
     0 Depot moves quarry
     0 Depot on
     0 Truck on
@@ -476,12 +475,7 @@ test "answers from different places add up" with scenarios {
 }
 
 test "a team that switches off forgets who has answered" with scenarios {
-  file = """
-    radio Truck 0000-0000-0000-0001
-    radio Depot 0000-0000-0000-0002
-    radio Scout 0000-0000-0000-0003
-    radio Spare-1 0000-0000-0000-0004
-    radio Spare-2 0000-0000-0000-0005
+  file = roster_of(["Truck", "Depot", "Scout", "Spare-1", "Spare-2"]) + """
     0 Depot moves quarry
     0 Depot on
     0 Truck on
@@ -518,10 +512,7 @@ test "a team that switches off forgets who has answered" with scenarios {
 }
 
 test "a post lands after its sender has gone home without a number" with scenarios {
-  file = """
-    radio Ash 0000-0000-0000-000A
-    radio Elm 0000-0000-0000-000B
-    radio Fir 0000-0000-0000-000C
+  file = roster_of(["Ash", "Elm", "Fir"]) + """
     0 Ash on
     0 Elm on
     0 Ash asks
@@ -559,9 +550,7 @@ test "a post lands after its sender has gone home without a number" with scenari
 }
 
 test "a team's first post is too late for a radio that switches off a tick later" with scenarios {
-  file = """
-    radio Ash 0000-0000-0000-0001
-    radio Truck 0000-0000-0000-0002
+  file = roster_of(["Ash", "Truck"]) + """
     0 Ash on
     0 Truck on
     0 Ash asks
@@ -595,11 +584,7 @@ test "a team's first post is too late for a radio that switches off a tick later
 }
 
 test "no post has landed by the end of the tick in which its team asked" with scenarios {
-  file = """
-    radio Ash 0000-0000-0000-0001
-    radio Elm 0000-0000-0000-0002
-    radio Fir 0000-0000-0000-0003
-    radio Oak 0000-0000-0000-0004
+  file = roster_of(["Ash", "Elm", "Fir", "Oak"]) + """
     0 Ash on
     0 Elm on
     0 Fir on
@@ -646,9 +631,7 @@ test "no post has landed by the end of the tick in which its team asked" with sc
   })
 }
 
-const elm_on_the_hill = """
-  radio Elm 0000-0000-0000-0001
-  radio Truck 0000-0000-0000-0002
+const elm_on_the_hill = roster_of(["Elm", "Truck"]) + """
   0 Elm moves hill
   0 Elm on
   0 Truck on
@@ -709,29 +692,19 @@ test "a wrong day is refused with its first wrong line, counting blank ones" wit
 
     """
   with_tool(() => {
-    expect run_day(repeated, "") == CommandResult {
-      exit_code: 2,
-      stderr: "callsigns: line 4: this identifier is already on the roster\n",
-    }
-
-    expect run_day(asks_while_off, "") == CommandResult {
-      exit_code: 2,
-      stderr: "callsigns: line 5: a radio can't ask while it's off\n",
-    }
+    expect run_day(repeated, "") == refusal("line 4: this identifier is already on the roster")
+    expect run_day(asks_while_off, "") == refusal("line 5: a radio can't ask while it's off")
   })
 }
 
 test "a day that can't be read is refused" with scenarios {
   with_tool(() => {
-    expect run_command("--day missing.txt") == CommandResult {
-      exit_code: 2,
-      stderr: "callsigns: \"missing.txt\": no such file or folder\n",
-    }
+    expect run_command("--day missing.txt") == refusal("\"missing.txt\": no such file or folder")
   })
 }
 
 test "a day that was saved on Windows is the same day" with scenarios {
-  file = "radio Ash 0000-0000-0000-000A\n0 Ash on\n0 Ash asks"
+  file = roster_of(["Ash"]) + "0 Ash on\n0 Ash asks"
   with_tool(() => {
     plain = run_day(file)
     expect plain.exit_code == 0 and plain.stdout.contains("\n    1  Ash\n")
@@ -766,8 +739,7 @@ test "LF, CR LF and CR alone each count as one line end in a mistake" with scena
   file = "# Mixed line ends\r\nradio Ash 0000-0000-0000-0001\r\rradio Elm 0000-0000-0000-0002\n"
     + "0 Ash on # early\r0 Ash on\r\n"
   with_tool(() => {
-    expect run_day(file, "")
-      == CommandResult { exit_code: 2, stderr: "callsigns: line 6: this radio is already on\n" }
+    expect run_day(file, "") == refusal("line 6: this radio is already on")
   })
 }
 
@@ -808,17 +780,8 @@ test "any day gives the same report or mistake, whichever line ends it's saved w
     for ends in kinds {
       mark = ["", "\u{feff}"][rng.below(2)]
       expect run_day(mark + save_lines(lines, ends, edit rng), options) == expected
-      expect run_day(mark + save_lines(wrong_lines, ends, edit rng), options)
-        == CommandResult { exit_code: 2, stderr: "callsigns: {message}\n" }
+      expect run_day(mark + save_lines(wrong_lines, ends, edit rng), options) == refusal(message)
     }
-  })
-}
-
-test "--help describes --day and --steady" with scenarios {
-  with_tool(() => {
-    help = run_command("--help").stdout
-    expect help.contains("--day FILE") and help.contains("TICK NAME moves PLACE")
-    expect help.contains("--steady") and help.contains("exactly 3 ticks")
   })
 }
 
@@ -833,29 +796,22 @@ test "with a day, a setting that it replaces is refused by name, whatever its va
     ("--cut-off", 0),
     ("--reconnect", 0),
   )
-  refusal = CommandResult {
-    exit_code: 2,
-    stderr: "callsigns: {option} can't be used with --day (see --help)\n",
-  }
-
+  expected = option_refusal("{option} can't be used with --day")
   with_tool(() => {
-    file = "radio Maple 7C01-0000-0000-0002\n0 Maple on\n0 Maple asks\n"
+    file = three_on + "0 Ash asks"
     for value in [default, -1, 1_000_000] {
-      expect run_day(file, "{option} {value}") == refusal
-      expect run_command("{option}={value} --day=day.txt") == refusal
+      expect run_day(file, "{option} {value}") == expected
+      expect run_command("{option}={value} --day=day.txt") == expected
     }
   })
 }
 
-const second_day_refusal = CommandResult {
-  exit_code: 2,
-  stderr: "callsigns: --day can't be given more than once (see --help)\n",
-}
+const second_day_refusal = option_refusal("--day can't be given more than once")
 
 test "a second --day is refused by name" with scenarios {
   with_tool(() => {
-    write_file("monday.txt", "radio Ash 0000-0000-0000-0001\n0 Ash on\n0 Ash asks\n")
-    write_file("tuesday.txt", "radio Elm 0000-0000-0000-0001\n0 Elm on\n0 Elm asks\n")
+    write_file("monday.txt", three_on + "0 Ash asks")
+    write_file("tuesday.txt", three_on + "0 Elm asks")
     expect run_command("--day monday.txt --day tuesday.txt") == second_day_refusal
   })
 }
@@ -911,8 +867,7 @@ test "cover is judged once all of a tick's events are over" with scenarios {
     ("0 Ash on\n3 Elm on\n3 Elm off\n7 Fir on", "0-6"),
     ("1 Ash on\n1 Elm on\n9 Elm off", "0-0, 9-9"),
   )
-  roster = "radio Ash 0000-0000-0000-000A\nradio Elm 0000-0000-0000-000B\n"
-    + "radio Fir 0000-0000-0000-000C\n"
+  roster = roster_of(["Ash", "Elm", "Fir"])
   with_tool(() => {
     expect run_day(roster + events).stdout.ends_with("Gaps in cover: {gaps}.\n")
   })
@@ -930,16 +885,6 @@ test "an empty day ends at tick 0, with no cover" with scenarios {
     """
   with_tool(() => { expect run_day("") == CommandResult { stdout: expected } })
 }
-
-const three_on = """
-  radio Ash 0000-0000-0000-000A
-  radio Elm 0000-0000-0000-000B
-  radio Fir 0000-0000-0000-000C
-  0 Ash on
-  0 Elm on
-  0 Fir on
-
-  """
 
 test "teams get the numbers that they name" with scenarios {
   events = """
@@ -1224,23 +1169,19 @@ test "a radio can't count a team that it hasn't heard of, but its rank may lead 
 }
 
 test "a wrong number, or asking for one again, is refused with its line" with scenarios {
-  ash = "radio Ash 0000-0000-0000-000A\n"
-  elm = "radio Elm 0000-0000-0000-000B\n"
+  ash = roster_of(["Ash"])
+  both = roster_of(["Ash", "Elm"])
   bad_number = "expected nothing after asks, or one number from 1 to 999"
   (file, message) = each(
     (ash + "0 Ash on\n0 Ash asks 0\n", "line 3: {bad_number}"),
-    (ash + elm + "0 Ash on\n0 Ash asks 1\n5 Elm on\n5 Elm asks +2\n", "line 6: {bad_number}"),
+    (both + "0 Ash on\n0 Ash asks 1\n5 Elm on\n5 Elm asks +2\n", "line 6: {bad_number}"),
     (ash + "0 Ash on\n0 Ash asks 1\n9 Ash asks 1\n", "line 4: this team has already asked"),
   )
-  with_tool(() => {
-    expect run_day(file, "") == CommandResult { exit_code: 2, stderr: "callsigns: {message}\n" }
-  })
+  with_tool(() => { expect run_day(file, "") == refusal(message) })
 }
 
 test "asks #2 is refused, since it may have been meant to name a number" with scenarios {
-  file = """
-    radio Ash 0000-0000-0000-0001
-    radio Elm 0000-0000-0000-0002
+  file = roster_of(["Ash", "Elm"]) + """
     0 Ash on
     0 Elm on
     0 Ash asks
@@ -1248,18 +1189,12 @@ test "asks #2 is refused, since it may have been meant to name a number" with sc
 
     """
   with_tool(() => {
-    expect run_day(file, "") == CommandResult {
-      exit_code: 2,
-      stderr: "callsigns: line 6: the number after asks goes without #\n",
-    }
+    expect run_day(file, "") == refusal("line 6: the number after asks goes without #")
   })
 }
 
 test "other comments with a number in them are only comments" with scenarios {
-  file = """
-    radio Ash 0000-0000-0000-0001
-    radio Elm 0000-0000-0000-0002
-    radio Fir 0000-0000-0000-0003
+  file = roster_of(["Ash", "Elm", "Fir"]) + """
     0 Ash on #1
     0 Elm on #2
     0 Fir on
@@ -1299,10 +1234,4 @@ test "other comments with a number in them are only comments" with scenarios {
 
     """
   with_tool(() => { expect run_day(file) == CommandResult { stdout: expected } })
-}
-
-test "--help says how to name a number" with scenarios {
-  with_tool(() => {
-    expect run_command("--help").stdout.contains("TICK NAME asks NUMBER")
-  })
 }
