@@ -52,6 +52,10 @@ if [ -w /dev/full ]; then
   "$PROGRAM" > /dev/full 2> errors || code=$?
   [ "$code" -eq 3 ]
   grep -q 'the output is incomplete' errors
+
+  code=0
+  "$PROGRAM" --help > /dev/full 2> errors || code=$?
+  [ "$code" -eq 101 ]
 fi
 
 # This report is larger than a pipe holds, so its reader is gone before it ends.

@@ -182,3 +182,17 @@ test "any day gives the same report or mistake, whichever line ends it's saved w
     }
   })
 }
+
+test "a line with several mistakes is refused for the first of these" with scenarios {
+  (line, message) = each(
+    ("x No! asks #2", "expected the word radio, or a tick from 0 to 1,000,000"),
+    ("4 Nobody asks #2", "the number after asks goes without #"),
+    ("4 No! asks #2", "the number after asks goes without #"),
+    ("4 No! asks 0", "expected nothing after asks, or one number from 1 to 999"),
+    ("4 No! off", "a name has to be 1 to 20 ASCII letters, digits or hyphens"),
+    ("4 Nobody off", "this name isn't on the roster"),
+    ("4 Truck off", "this tick is earlier than the last event's"),
+  )
+  file = roster_of(["Ash", "Truck"]) + "5 Ash on\n{line}\n"
+  with_tool(() => { expect run_day(file, "") == refusal("line 4: {message}") })
+}

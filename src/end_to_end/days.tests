@@ -322,3 +322,126 @@ test "visits of 14 ticks in every 60 can all be missed" with scenarios {
     expect outcome.stdout.contains("Elm  still waiting, with 1 of the 2 radios it needs")
   })
 }
+
+test "a repeated post gets two replies, which can each be repeated too" with scenarios {
+  file = roster_of(["Ash", "Truck"]) + """
+    0 Ash on
+    0 Truck on
+    0 Ash asks
+
+    """
+  expected = """
+    Roster of 2: 1 team, 1 on standby, 0 absent. A majority is 2.
+
+    Team Ash
+      tick 0  switches on
+      tick 0  attempt 1: suggests 1
+      tick 6  settles on 1
+
+    Call numbers
+        1  Ash
+
+    1 of 1 team settled by tick 6. The highest number is 1, and the limit is 1.
+    The run ended at tick 6.
+    Messages: 3 heard (3 of them twice), 0 lost, 0 out of reach.
+    Gaps in cover: none.
+
+    """
+  with_tool(() => {
+    expect run_day(file, "--steady --loss 0 --repeats 100") == CommandResult { stdout: expected }
+  })
+}
+
+test "a team that switches off and on within a tick posts again in that tick" with scenarios {
+  file = roster_of(["Ash", "Truck", "Spare"]) + """
+    0 Ash on
+    0 Truck on
+    0 Ash asks
+    5 Ash off
+    5 Ash on
+    5 Ash moves base
+
+    """
+  expected = """
+    Roster of 3: 1 team, 1 on standby, 1 absent. A majority is 2.
+
+    Team Ash
+      tick  0  switches on
+      tick  0  attempt 1: suggests 1
+      tick  5  switches off
+      tick  5  switches on
+      tick  5  moves to base
+
+    Call numbers
+        -  Ash  still waiting, with 1 of the 2 radios it needs
+
+    0 of 1 team settled.
+    The run ended at tick 30.
+    Messages: 0 heard (0 of them twice), 6 lost, 0 out of reach.
+    Gaps in cover: none.
+
+    """
+  with_tool(() => {
+    expect run_day(file, "--steady --loss 100 --patience 25")
+      == CommandResult { exit_code: 1, stdout: expected }
+  })
+}
+
+test "a seed decides a day on the default channel" with scenarios {
+  file = roster_of(["Ash", "Elm", "Fir", "Truck"]) + """
+    0 Truck on
+    0 Fir on
+    0 Elm on
+    0 Ash on
+    0 Fir asks
+    0 Ash asks
+    4 Elm asks 2
+    9 Fir off
+    12 Fir moves hill
+    20 Fir on
+    30 Truck moves hill
+    45 Fir moves base
+
+    """
+  expected = """
+    Roster of 4: 3 teams, 1 on standby, 0 absent. A majority is 3.
+
+    Team Fir
+      tick  0  switches on
+      tick  0  attempt 1: suggests 1
+      tick  9  switches off
+      tick 12  moves to hill
+      tick 20  switches on
+      tick 45  moves to base
+      tick 48  settles on 1
+
+    Team Ash
+      tick  0  switches on
+      tick  0  attempt 1: suggests 1
+      tick  9  clashes on 1 with 2 teams, and ranks 1
+      tick  9  attempt 2: suggests 2
+      tick 16  settles on 2
+
+    Team Elm
+      tick  0  switches on
+      tick  4  asks for 2
+      tick  4  attempt 1: suggests 1
+      tick 10  clashes on 1 with 2 teams, and ranks 2
+      tick 10  attempt 2: suggests 3
+      tick 30  settles on 3
+
+    Call numbers
+        1  Fir
+        2  Ash
+        3  Elm  (asked for 2)
+
+    3 of 3 teams settled by tick 48. The highest number is 3, and the limit is 5.
+    The run ended at tick 48.
+    Messages: 25 heard (1 of them twice), 9 lost, 7 out of reach.
+    Gaps in cover: 30-44.
+
+    """
+  with_tool(() => {
+    expect run_day(file, "--seed 5") == CommandResult { stdout: expected }
+  })
+}

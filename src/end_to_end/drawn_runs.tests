@@ -284,3 +284,67 @@ test "teams behind the ridge wait until they're reconnected" with scenarios {
     expect together.exit_code == 0 and together.stdout.contains("\n5 of 5 teams settled")
   })
 }
+
+test "a post crosses the ridge if it lands on the tick of the reconnection" with scenarios {
+  roster = "--teams 2 --standby 0 --absent 0 --spread 0 --restarts 0"
+  expected = """
+    Roster of 2: 2 teams, 0 on standby, 0 absent. A majority is 2.
+
+    Team 853B-5596-4736-4CEA, behind the ridge
+      tick  0  attempt 1: suggests 1
+      tick 18  clashes on 1 with 92F8-9756-082A-4514, and ranks 1
+      tick 18  attempt 2: suggests 2
+      tick 24  settles on 2
+
+    Team 92F8-9756-082A-4514
+      tick  0  attempt 1: suggests 1
+      tick 18  clashes on 1 with 853B-5596-4736-4CEA, and ranks 2
+      tick 18  attempt 2: suggests 3
+      tick 24  settles on 3
+
+    Call numbers
+        2  853B-5596-4736-4CEA
+        3  92F8-9756-082A-4514
+
+    2 of 2 teams settled by tick 24. The highest number is 3, and the limit is 3.
+    The run ended at tick 24.
+    Messages: 8 heard (0 of them twice), 0 lost, 2 out of reach.
+
+    """
+  with_tool(() => {
+    expect run_command("{roster} --cut-off 1 --reconnect 15 --steady --loss 0 --repeats 0")
+      == CommandResult { stdout: expected }
+  })
+}
+
+test "a waiting team that restarts twice is back on when the longer restart ends" with scenarios {
+  expected = """
+    Roster of 3: 2 teams, 1 on standby, 0 absent. A majority is 2.
+
+    Team 21E9-0BC8-3080-5B17
+      tick  4  attempt 1: suggests 1
+      tick  6  settles on 1
+      tick 22  restarts, off for 19 ticks, still settled on 1
+
+    Team EBAB-75B2-766C-0965
+      tick  4  attempt 1: suggests 1
+      tick 42  clashes on 1 with 21E9-0BC8-3080-5B17, and ranks 2
+      tick 42  attempt 2: suggests 3
+      tick 43  restarts, off for 19 ticks, still suggesting 3
+      tick 45  restarts, off for 17 ticks, still suggesting 3
+      tick 78  settles on 3
+
+    Call numbers
+        1  21E9-0BC8-3080-5B17
+        3  EBAB-75B2-766C-0965
+
+    2 of 2 teams settled by tick 78. The highest number is 3, and the limit is 3.
+    The run ended at tick 78.
+    Messages: 11 heard (1 of them twice), 7 lost, 4 out of reach.
+
+    """
+  with_tool(() => {
+    expect run_command("--teams 2 --standby 1 --absent 0 --spread 5 --restarts 4 --seed 9")
+      == CommandResult { stdout: expected }
+  })
+}

@@ -1,6 +1,6 @@
 // Days on which teams name the numbers that they would like.
 import server/scenarios { CommandResult }
-import ../main { run_day, three_on, with_tool }
+import ../main { roster_of, run_day, three_on, with_tool }
 
 test "teams get the numbers that they name" with scenarios {
   events = """
@@ -282,4 +282,51 @@ test "a radio can't count a team that it hasn't heard of, but its rank may lead 
 
     """
   with_tool(() => { expect run_day(three_on + events).stdout.contains(expected) })
+}
+
+test "a radio that switches on late passes over a number that others could have" with scenarios {
+  file = roster_of(["Ash", "Elm", "Fir"]) + """
+    0 Ash on
+    0 Fir on
+    0 Ash asks 7
+    20 Fir asks 3
+    40 Elm on
+    40 Elm asks 4
+
+    """
+  expected = """
+    Roster of 3: 3 teams, 0 on standby, 0 absent. A majority is 2.
+
+    Team Ash
+      tick  0  switches on
+      tick  0  asks for 7
+      tick  0  attempt 1: suggests 1
+      tick  6  settles on 1
+
+    Team Fir
+      tick  0  switches on
+      tick 20  asks for 3
+      tick 20  attempt 1: suggests 3
+      tick 26  settles on 3
+
+    Team Elm
+      tick 40  switches on
+      tick 40  asks for 4
+      tick 40  attempt 1: suggests 1
+      tick 46  clashes on 1 with Ash, and ranks 1
+      tick 46  attempt 2: suggests 2
+      tick 52  settles on 2
+
+    Call numbers
+        1  Ash  (asked for 7)
+        2  Elm  (asked for 4)
+        3  Fir
+
+    3 of 3 teams settled by tick 52. The highest number is 3, and the limit is 5.
+    The run ended at tick 52.
+    Messages: 12 heard (0 of them twice), 0 lost, 2 out of reach.
+    Gaps in cover: none.
+
+    """
+  with_tool(() => { expect run_day(file) == CommandResult { stdout: expected } })
 }

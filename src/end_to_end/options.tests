@@ -57,11 +57,13 @@ test "a figure that's too large names its limit, however many digits it has" wit
     "72057594037927937",
     "9223372036854775807",
     "9223372036854775808",
+    "99999999999999999999",
     "1000000000000000000000000000000000000000000000000",
   )
   with_tool(() => {
     for option in ["--teams", "--standby", "--absent"] {
       expect run_command("{option} {figure}") == roster_refusal
+      expect run_command("{option}={figure}") == roster_refusal
       expect run_command("--seed -1 {option}={figure}") == roster_refusal
     }
 
@@ -149,5 +151,14 @@ test "every day that's given is run, or else the command is refused, and other o
       expect outcome.exit_code
         == if given.any(option => option.ends_with("missing.txt")) { 2 } else { 0 }
     }
+  })
+}
+
+test "a mistake about --day is reported ahead of any other" with scenarios {
+  other = each("--loss 101", "--leader", "--absent=99999999999999999999")
+  with_tool(() => {
+    expect run_command("{other} --day a.txt --day b.txt") == second_day_refusal
+    expect run_command("{other} --day a.txt --teams 1")
+      == option_refusal("--teams can't be used with --day")
   })
 }
