@@ -1,4 +1,5 @@
 // Reads the file for --day, which has a roster and then what each radio does and when.
+import io
 import ./board { CallNumber, Seat }
 import ./roster { Member }
 
@@ -46,10 +47,20 @@ pub type Day {
   claim @members.size <= 500
   claim @steps.count(step => step.action is :off) == @off_count <= 100_000
 
-pub fn Day.new() -> Day { Day {} }
+// A line ends with LF, CR LF or CR alone. This stops at the first wrong line.
+pub fn read(path: Path) -> Day {
+  var so_far = Day {}
+
+  // The reader ends a line only at LF or CR LF, so any CR that's left is a line end of its own.
+  io.reader(path).each_line(lines => {
+    for line in lines.split('\r') { so_far.add_line(line) }
+  })
+
+  so_far
+}
 
 // This takes bytes, since a comment needn't be UTF-8.
-pub fn Day.add_line(edit self, line: [u8]) {
+fn Day.add_line(edit self, line: [u8]) {
   @line_count += 1
   (content, comment) = line.cut('#')
   words = content.words().list()

@@ -1,10 +1,14 @@
+import system { FakeDisk }
 import ./roster { Role, id_text }
 
-fn parse(text: [u8]) -> Day {
-  var day = Day()
-  for line in text.split('\n') { day.add_line(line) }
-  day
+// Saves this on a fake disk, and reads it back as the program does.
+pub fn parse(file: [u8]) -> Day {
+  var disk = FakeDisk.new()
+  disk.files["day.txt"] = file
+  with Fs, Disk = take disk { read("day.txt") }
 }
+
+pub fn day_of(lines: [Text]) -> Day { parse(lines.join("\n")) }
 
 const pair = "radio Ash 0000-0000-0000-000B\nradio Elm 0000-0000-0000-000A\n"
 
@@ -85,7 +89,7 @@ test "a comment changes nothing, unless it starts with a digit after an asks wit
   )
   space = each("", " ", " \t ")
   rest = each("", "2", "nd", " #3")
-  plain = parse(roster + events)
+  plain = parse(roster + events + "\n")  // This makes a last line count, even if it's empty.
   for code in 0..256 {
     first = u8(code)
     if first is '\n' | '\r' { continue }
@@ -148,7 +152,7 @@ test "the last of these lines is the first wrong one" {
 }
 
 test "the 500th radio is read, and the 501st is wrong" {
-  var day = Day()
+  var day = Day {}
   for n in 0..500 { day.add_line("radio R{n} {id_text(u64(1000 - n))}") }
   expect day.members.size == 500
   expect day.add_line("radio Last 0000-0000-0000-0000") fails WrongLine {

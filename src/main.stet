@@ -1,7 +1,7 @@
 // The command: it runs one simulation, and prints each team's attempts and final number.
 import cli
 import io
-import ./day { Day, WrongLine }
+import ./day { WrongLine }
 import ./report
 import ./settings
 import ./simulator
@@ -10,7 +10,7 @@ import ./simulator
 // unreadable day, and 3 if the report couldn't be written.
 fn main() -> u8 {
   options = settings.from_command_line() catch e { return cli.report(e) }
-  given_day = options.day.map(file => read_day(file.path())) catch e {
+  given_day = options.day.map(file => day.read(file.path())) catch e {
     return match e {
       WrongLine(wrong) => io.report(2, "callsigns: line {wrong.number}: {wrong.mistake.message}")
       io.Error(reason) => io.report(2, "callsigns: {reason}")
@@ -23,15 +23,4 @@ fn main() -> u8 {
   }
 
   if simulation.has_waiting_team() { 1 } else { 0 }
-}
-
-fn read_day(path: Path) -> Day {
-  var so_far = Day()
-
-  // The reader ends a line only at LF or CR LF, so any CR that's left is a line end of its own.
-  io.reader(path).each_line(lines => {
-    for line in lines.split('\r') { so_far.add_line(line) }
-  })
-
-  so_far
 }

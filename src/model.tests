@@ -1,7 +1,7 @@
 // Compares the simulator with a slow, plain model of a day, on days that are drawn from a seed.
 import random
 import ./board { Board, CallNumber, Seat }
-import ./day { Day }
+import ./day { Day, day_of }
 import ./radio { Message, Radio }
 import ./report
 import ./roster { id_text }
@@ -9,12 +9,6 @@ import ./settings { Percent, Settings }
 import ./simulator { Traffic }
 
 type Patience = Int where 0 <= it <= 60
-
-pub fn day_of(lines: [Text]) -> Day {
-  var so_far = Day()
-  for line in lines { so_far.add_line(line) }
-  so_far
-}
 
 // The lines of a day with up to 6 radios. Many of its events share a tick, or interrupt an
 // exchange. Half of its teams name a number, which is often taken or too high.

@@ -1,4 +1,5 @@
-import ./model { day_of, draw_lines, is_on_at, place_at }
+import ./day { day_of }
+import ./model { draw_lines, is_on_at, place_at }
 import ./radio { Radio }
 
 type Few = Int where 0 <= it <= 5
@@ -543,13 +544,15 @@ test "after any day, every team has its own number once all the radios gather" (
   seed: Int,
   steady: Bool,
 ) {
-  var plan = day_of(draw_lines(seed))
-  tick = plan.steps.last()?.tick else 0
-  for seat, member in copy plan.members {
-    if not is_on_at(plan, seat, tick) { plan.add_line("{tick} {member.name} on") }
-    plan.add_line("{tick} {member.name} moves camp")
+  var lines = draw_lines(seed)
+  drawn = day_of(lines)
+  tick = drawn.steps.last()?.tick else 0
+  for seat, member in drawn.members {
+    if not is_on_at(drawn, seat, tick) { lines.push("{tick} {member.name} on") }
+    lines.push("{tick} {member.name} moves camp")
   }
 
+  plan = day_of(lines)
   simulation = run(Settings { loss, repeats, seed, steady }, plan)
   expect Set.of(simulation.numbers()).size == plan.steps.count(step => step.action is :asks(_))
   for seat, device in simulation.devices {
@@ -607,7 +610,7 @@ test "15 ticks with a majority end an attempt, whenever they start and whatever 
   )
   (lead, repeats) = (each(0..=7), each(0, 100))
   for first in 10..22 {
-    var plan = day_of([
+    plan = day_of([
       "radio Elm 0000-0000-0000-0001",
       "radio Oak 0000-0000-0000-0002",
       "radio Fir 0000-0000-0000-0003",
@@ -618,21 +621,18 @@ test "15 ticks with a majority end an attempt, whenever they start and whatever 
       "0 Oak on",
       "0 Fir on",
       "0 Elm asks",
+      "{first - lead} {earlier}",
+      "{first} {at_start}",
+      "{first} Fir moves hill",
+      "{first + 15} Fir moves base",
     ])
-
-    plan.add_line("{first - lead} {earlier}")
-    plan.add_line("{first} {at_start}")
-    plan.add_line("{first} Fir moves hill")
-    plan.add_line("{first + 15} Fir moves base")
     check_visits(plan, repeats, 1)
   }
 }
 
 test "on a day, the seed decides which messages are lost and repeated" {
-  var plan = day_of(List.filled_by(40, n => "radio R{n} {roster.id_text(u64(n))}"))
-  for n in 0..40 { plan.add_line("0 R{n} on") }
-  plan.add_line("0 R0 asks")
-
+  radios = List.filled_by(40, n => "radio R{n} {roster.id_text(u64(n))}")
+  plan = day_of(radios + List.filled_by(40, n => "0 R{n} on") + ["0 R0 asks"])
   settings = Settings { loss: 30, repeats: 30, steady: each(false, true) }
   traffic = run(settings, plan).traffic
   expect traffic.lost > 0 and traffic.repeated > 0
