@@ -87,49 +87,68 @@ fn Day.add_radio(edit self, words: [[u8]]) {
 }
 
 fn Day.add_step(edit self, words: [[u8]], comment: [u8]?) {
+  event = parse_event(words, comment)
+  step = @check(event)
+  @apply(step)
+}
+
+// Returns the event as the day's next step, or fails with why it can't be.
+fn Day.check(self, take event: Event) -> Step {
+  seat = @seats.get(event.name) else fail Mistake.unknown_name
+  if @steps.last() is some(previous) and event.tick < previous.tick { fail Mistake.earlier_tick }
+
+  is_on = @switched_on.has(seat)
+  match event.action {
+    :on if is_on => fail Mistake.already_on
+    :off if not is_on => fail Mistake.already_off
+    :off if @off_count == 100_000 => fail Mistake.too_many_offs
+    :asks(_) if not is_on => fail Mistake.asks_while_off
+    :asks(_) if @members[seat].role is :team => fail Mistake.asks_again
+    else => Step { tick: event.tick, seat, action: event.action }
+  }
+}
+
+fn Day.apply(edit self, take step: Step) {
+  proved require if step.action is :off { @off_count < 100_000 }
+
+  match step.action {
+    :on => {
+      @switched_on.add(step.seat)
+      if @members[step.seat].role is :absent { @members[step.seat].role = :standby }
+    }
+    :off => {
+      _ = @switched_on.swap_remove(step.seat)
+      @off_count += 1
+    }
+    :asks(_) => @members[step.seat].role = :team
+    :moves(_) => {}
+  }
+
+  @steps.push(step)
+}
+
+// What an event's line says, before it's checked against the lines above it.
+data Event { tick: Int, name: Str, action: Action }
+
+// A comment is ignored, with one exception. "#2" is a usual way to write a number, so "asks #2" is
+// refused, or the team would lose the number that it named without a word.
+fn parse_event(words: [[u8]], comment: [u8]?) -> Event {
   tick = words[0].parse_digits_max(10, last_tick) else fail Mistake.bad_start
-  action: Action = match words {
+  action = parse_action(words)
+  if action is :asks(none) and comment is some(['0'..='9', ..]) { fail Mistake.hash_number }
+
+  Event { tick, name: parse_name(words[1]) else fail Mistake.bad_name, action }
+}
+
+fn parse_action(words: [[u8]]) -> Action {
+  match words {
     [_, _, "on"] => :on
     [_, _, "off"] => :off
-    [_, _, "asks"] if comment is some(['0'..='9', ..]) => fail Mistake.hash_number
     [_, _, "asks"] => :asks(none)
     [_, _, "asks", number] => :asks(parse_number(number) else fail Mistake.bad_number)
     [_, _, "asks", ..] => fail Mistake.bad_number
     [_, _, "moves", place] => :moves(parse_name(place) else fail Mistake.bad_place)
     else => fail Mistake.bad_event
-  }
-
-  name = parse_name(words[1]) else fail Mistake.bad_name
-  seat = @seats.get(name) else fail Mistake.unknown_name
-  if @steps.last() is some(previous) and tick < previous.tick { fail Mistake.earlier_tick }
-  if @mistake_in(seat, action) is some(mistake) { fail mistake }
-
-  match action {
-    :on => {
-      @switched_on.add(seat)
-      if @members[seat].role is :absent { @members[seat].role = :standby }
-    }
-    :off => {
-      _ = @switched_on.swap_remove(seat)
-      @off_count += 1
-    }
-    :asks(_) => @members[seat].role = :team
-    :moves(_) => {}
-  }
-
-  @steps.push(Step { tick, seat, action })
-}
-
-// Says why this can't be the day's next step, if it can't.
-fn Day.mistake_in(self, seat: Seat, action: Action) -> Mistake? {
-  is_on = @switched_on.has(seat)
-  match action {
-    :on if is_on => :already_on
-    :off if not is_on => :already_off
-    :off if @off_count == 100_000 => :too_many_offs
-    :asks(_) if not is_on => :asks_while_off
-    :asks(_) if @members[seat].role is :team => :asks_again
-    else => none
   }
 }
 
