@@ -1,10 +1,13 @@
 import ./board { Suggestion }
+import ./day { Day, day_of }
+import ./drawn_days { draw_lines, is_on_at, place_at }
 import ./roster { id_text }
-import ./settings { Settings }
+import ./settings { Percent, Settings }
 import ./simulator { Entry }
 
 type Teams = Int where 1 <= it <= 30
 type Few = Int where 0 <= it <= 8
+type Patience = Int where 0 <= it <= 60
 
 // Identifiers have dashes in them, so they aren't read as numbers.
 fn numbers_in(line: Str) -> List<Int> {
@@ -126,4 +129,90 @@ test "a crowd's high ranks and call numbers are printed in full" {
   settings = Settings { teams: 120, spread: 0 }
   check_report(settings)
   expect text(simulator.run(settings)).contains(", and ranks 120\n")
+}
+
+fn is_gap(plan: Day, tick: Int) -> Bool {
+  seats = List.filled_by(plan.members.size, seat => Seat(seat))
+  places = seats.filter(seat => is_on_at(plan, seat, tick)).map(seat => place_at(plan, seat, tick))
+  places.all(place => 2 * places.count(other => other == place) <= seats.size)
+}
+
+fn gaps_line(plan: Day, end: Int) -> Text {
+  is_in = List.filled_by(end + 1, tick => is_gap(plan, tick))
+  var gaps = List<Text>(), first = 0
+  for tick in 0..=end {
+    if not is_in[tick] {
+      first = tick + 1
+    } else if tick == end or not is_in[tick + 1] {
+      gaps.push("{first}-{tick}")
+    }
+  }
+
+  "Gaps in cover: {if gaps.is_empty() { "none" } else { gaps.join(", ") }}."
+}
+
+// Turns a printed history back into the file's lines.
+fn events_in(history: Str, team: Str) -> List<Text> {
+  var events = List<Text>(), naming: (Text, Text)? = none
+  for line in history.lines() {
+    words = line.words().list()
+    if naming.take() is some((tick, number)) {
+      expect words[..4] == ["tick", tick[..], "attempt", "1:"]
+      events.push("{tick} {team} asks {number}")
+      continue
+    }
+
+    match words {
+      ["tick", tick, "switches", state] => events.push("{tick} {team} {state}")
+      ["tick", tick, "moves", "to", place] => events.push("{tick} {team} moves {place}")
+      ["tick", tick, "asks", "for", number] => naming = (tick, number)
+      ["tick", tick, "attempt", "1:", ..] => events.push("{tick} {team} asks")
+      else => {}
+    }
+  }
+
+  events
+}
+
+test "on any channel, a day's report agrees with its file" (
+  seed: Int,
+  loss: Percent,
+  repeats: Percent,
+  patience: Patience,
+  steady: Bool,
+) {
+  lines = draw_lines(seed)
+  plan = day_of(lines)
+  simulation = simulator.run(Settings { loss, repeats, patience, seed, steady }, plan)
+  report = text(simulation)
+  expect report.lines().last() == gaps_line(plan, simulation.now)
+
+  events = lines[plan.members.size..].map(line => line.words().list())
+  teams = events.filter(words => words[2] == "asks").map(words => words[1])
+  ever_on = Set.of(events.filter(words => words[2] == "on").map(words => "{words[1]}"))
+  absent = plan.members.size - ever_on.size
+  expect report.contains(", {ever_on.size - teams.size} on standby, {absent} absent.")
+
+  histories = report.split_text("\n\n").filter(section => section.starts_with("Team "))
+  expect histories.map(history => history.lines()[0].trim_prefix("Team ")) == teams
+  for at, team in teams {
+    expect events_in(histories[at], team) == lines.filter(line => line.words().get(1) == team)[1..]
+  }
+
+  for seat, member in plan.members {
+    is_waiting = simulation.fleet.radios[seat].is_waiting()
+    is_on = is_on_at(plan, seat, simulation.now)
+    expect report.contains("{member.name}  still waiting, with") == (is_waiting and is_on)
+    expect report.contains("{member.name}  switched off without a number")
+      == (is_waiting and not is_on)
+
+    asking = events.first_where(words => words[1] == member.name and words[2] == "asks")
+    named = asking.map(words => words.get(3) else "") else ""
+    if simulation.fleet.radios[seat].settled_number() is some(number) {
+      note = if named == "" or named == "{number}" { "" } else { "  (asked for {named})" }
+      expect report.contains(" {number}  {member.name}{note}\n")
+    } else {
+      expect not report.lines().any(line => line.contains(member.name) and line.contains("asked"))
+    }
+  }
 }

@@ -1,5 +1,5 @@
 import ./day { day_of }
-import ./model { draw_lines, is_on_at, place_at }
+import ./drawn_days { draw_lines, is_on_at, place_at }
 import ./radio { Radio }
 
 type Few = Int where 0 <= it <= 5
