@@ -1,6 +1,6 @@
 // Finds the gaps in cover, which are the ticks when no place has a majority switched on.
+import ./device { Device, Tick }
 import ./radio { majority_of }
-import ./simulator { Device, Tick }
 
 // Both of these ticks are in the gap.
 pub data Gap { first: Tick, last: Tick }

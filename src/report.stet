@@ -1,13 +1,14 @@
 // Puts a finished simulation into words.
 import ./board { Seat }
+import ./history { Event }
 import ./radio { majority_of }
 import ./roster { Role }
-import ./simulator { Event, Simulation }
+import ./simulator { Simulation }
 
 pub fn text(simulation: Simulation) -> Text {
   teams = simulation.teams
   var sections: List<Text> = [heading(simulation)]
-  for seat in teams { sections.push(history(simulation, seat)) }
+  for seat in teams { sections.push(team_history(simulation, seat)) }
   if not teams.is_empty() { sections.push(call_numbers(simulation, teams)) }
   sections.push(totals(simulation))
   sections.join("\n")
@@ -26,11 +27,11 @@ fn count_with_role(simulation: Simulation, role: Role) -> Int {
   simulation.devices.count(device => device.member.role == role)
 }
 
-fn history(simulation: Simulation, seat: Seat) -> Text {
+fn team_history(simulation: Simulation, seat: Seat) -> Text {
   width = "{simulation.now}".size
   note = if simulation.devices[seat].member.is_cut_off { ", behind the ridge" } else { "" }
   var lines = "Team {name(simulation, seat)}{note}\n"
-  for entry in simulation.devices[seat].history {
+  for entry in simulation.histories[seat].entries {
     tick = "{entry.tick}".pad_start(width)
     lines.add("  tick {tick}  {describe(simulation, entry.event)}\n")
   }
@@ -63,7 +64,7 @@ fn call_numbers(simulation: Simulation, teams: [Seat]) -> Text {
   var lines = "Call numbers\n"
   for seat in teams.sorted_by(seat => radios[seat].settled_number() else Int.max_value()) {
     if radios[seat].settled_number() is some(number) {
-      named = simulation.devices[seat].named_number()
+      named = simulation.devices[seat].named_number
       note = if named is some(wanted) and wanted != number { "  (asked for {wanted})" } else { "" }
       lines.add("  {"{number}".pad_start(3)}  {name(simulation, seat)}{note}\n")
     } else if not simulation.devices[seat].is_on(simulation.now) {
@@ -81,7 +82,7 @@ fn totals(simulation: Simulation) -> Text {
   team_count = simulation.fleet.team_count()
   numbers = simulation.fleet.radios.filter_map(radio => radio.settled_number())
   var lines = "{numbers.size.with_commas()} of {team_count.with_noun("team", "teams")} settled"
-  if simulation.last_settled_tick() is some(tick) { lines.add(" by tick {tick}") }
+  if history.last_settled_tick(simulation.histories) is some(tick) { lines.add(" by tick {tick}") }
   lines.add(".")
   if numbers.max() is some(highest) {
     lines.add(" The highest number is {highest}, and the limit is {2 * team_count - 1}.")

@@ -1,9 +1,9 @@
 import ./board { Suggestion }
 import ./day { Day, day_of }
 import ./drawn_days { draw_lines, is_on_at, place_at }
+import ./history { Entry }
 import ./roster { id_text }
 import ./settings { Percent, Settings }
-import ./simulator { Entry }
 
 type Teams = Int where 1 <= it <= 30
 type Few = Int where 0 <= it <= 8
@@ -39,11 +39,11 @@ fn check_histories(simulation: Simulation, sections: [Str]) {
 
   for at, section in sections {
     device = simulation.devices[seats[at]]
+    entries = simulation.histories[seats[at]].entries
     lines = section.lines()
     expect lines[0].ends_with(", behind the ridge") == device.member.is_cut_off
-    expect lines[1..].map(line => numbers_in(line))
-      == device.history.map(entry => numbers_of(entry))
-    for index, entry in device.history {
+    expect lines[1..].map(line => numbers_in(line)) == entries.map(entry => numbers_of(entry))
+    for index, entry in entries {
       if entry.event is :clashed(_, [rival], _) {
         expect seat_named_in(simulation, lines[index + 1]) == rival
       }
@@ -152,9 +152,9 @@ fn gaps_line(plan: Day, end: Int) -> Text {
 }
 
 // Turns a printed history back into the file's lines.
-fn events_in(history: Str, team: Str) -> List<Text> {
+fn events_in(section: Str, team: Str) -> List<Text> {
   var events = List<Text>(), naming: (Text, Text)? = none
-  for line in history.lines() {
+  for line in section.lines() {
     words = line.words().list()
     if naming.take() is some((tick, number)) {
       expect words[..4] == ["tick", tick[..], "attempt", "1:"]
@@ -194,7 +194,7 @@ test "on any channel, a day's report agrees with its file" (
   expect report.contains(", {ever_on.size - teams.size} on standby, {absent} absent.")
 
   histories = report.split_text("\n\n").filter(section => section.starts_with("Team "))
-  expect histories.map(history => history.lines()[0].trim_prefix("Team ")) == teams
+  expect histories.map(section => section.lines()[0].trim_prefix("Team ")) == teams
   for at, team in teams {
     expect events_in(histories[at], team) == lines.filter(line => line.words().get(1) == team)[1..]
   }

@@ -1,13 +1,14 @@
 // Drives a fleet through time. It decides when teams arrive and radios restart, unless a day's file
-// says so, and what becomes of each message, and keeps each team's history. It can change the
-// radios only through Fleet's methods.
+// says so, and what becomes of each message. It can change the radios only through Fleet's methods.
 import random
-import ./board { CallNumber, Seat, Suggestion }
+import ./board { CallNumber, Seat }
 import ./cover { Gaps, has_cover, is_covered }
 import ./day { Action, Day }
+import ./device { Device, Tick }
 import ./fleet { Fleet }
+import ./history { History }
 import ./radio { Message }
-import ./roster { Member }
+import ./roster
 import ./settings { Percent, Settings }
 
 // A message has one chance in this many of landing on each tick, so messages overtake each other.
@@ -23,47 +24,8 @@ const restart_window = 40
 
 const max_downtime = 20
 
-pub type Tick = Int
-
 // A radio that's switched off is off until this tick, which no run reaches.
 const until_switched_on = Int.max_value()
-
-pub type Event =
-  | asked_for(CallNumber)
-  | suggested(Suggestion)
-  | clashed(number: CallNumber, rivals: List<Seat>, rank: Int)
-  | settled(CallNumber)
-  | restarted(downtime: Int, kept: Suggestion)
-  | switched_on
-  | switched_off
-  | moved(place: Text)
-
-pub data Entry { tick: Tick, event: Event }
-
-pub data Device {
-  member: Member,
-  arrives_at: Tick = 0,
-  place: Text = "base",
-  off_until: Tick = 0,
-  reposts_at: Tick = 0,
-  history: List<Entry> = [],
-}
-
-pub fn Device.is_on(self, now: Tick) -> Bool {
-  @member.role is not :absent and now >= @arrives_at and now >= @off_until
-}
-
-pub fn Device.named_number(self) -> CallNumber? {
-  for entry in @history {
-    if entry.event is :asked_for(number) { return number }
-  }
-
-  none
-}
-
-fn Device.settled_tick(self) -> Tick? {
-  @history.filter(entry => entry.event is :settled(_)).map(entry => entry.tick).max()
-}
 
 data Restart { tick: Tick, seat: Seat, downtime: Int }
 
@@ -73,8 +35,9 @@ pub data Traffic { heard: Int = 0, repeated: Int = 0, lost: Int = 0, missed: Int
 
 pub type Simulation {
   pub readonly fleet: Fleet,
-  pub readonly devices: List<Device>,   // by seat
-  pub readonly teams: List<Seat> = [],  // in the order that they asked
+  pub readonly devices: List<Device>,     // by seat
+  pub readonly histories: List<History>,  // by seat
+  pub readonly teams: List<Seat> = [],    // in the order that they asked
   pub readonly traffic: Traffic = Traffic {},
   pub readonly now: Tick = 0,
   pub readonly gaps: Gaps? = none,  // These are kept only for a day.
@@ -122,13 +85,15 @@ fn Simulation.new(settings: Settings) -> Simulation {
   }
 
   planned_restarts = plan_restarts(devices, settings, edit rng)
-  Simulation { fleet: Fleet(members.size), devices, planned_restarts, settings, rng }
+  histories = List.filled(members.size, History())
+  Simulation { fleet: Fleet(members.size), devices, histories, planned_restarts, settings, rng }
 }
 
 fn Simulation.of_day(take day: Day, settings: Settings) -> Simulation {
   devices = day.members.map(member => Device { member, off_until: until_switched_on })
   rng = random.new(settings.seed)
-  Simulation { fleet: Fleet(devices.size), devices, gaps: Gaps(), day, settings, rng }
+  histories = List.filled(devices.size, History())
+  Simulation { fleet: Fleet(devices.size), devices, histories, gaps: Gaps(), day, settings, rng }
 }
 
 fn plan_restarts(devices: [Device], settings: Settings, edit rng: random.Rng) -> List<Restart> {
@@ -159,23 +124,6 @@ pub fn Simulation.has_waiting_team(self) -> Bool { @fleet.radios.any(radio => ra
 
 fn Simulation.has_waiting_team_on(self) -> Bool {
   @fleet.radios.any(radio => radio.is_waiting() and @devices[radio.seat].is_on(@now))
-}
-
-// The tick on which the last team to settle did so. This is none if no team has settled.
-pub fn Simulation.last_settled_tick(self) -> Tick? {
-  claim every device in @devices {
-    every entry in device.history {
-      if entry.event is :settled(_) { result is some(tick) and entry.tick <= tick }
-    }
-  }
-
-  claim if result is some(tick) {
-    any device in @devices {
-      any entry in device.history { entry.event is :settled(_) and entry.tick == tick }
-    }
-  }
-
-  @devices.filter_map(device => device.settled_tick()).max()
 }
 
 fn Simulation.run_tick(edit self) {
@@ -247,20 +195,21 @@ fn Simulation.act(edit self, seat: Seat, action: Action) {
     :on => {
       @devices[seat].off_until = @now
       @devices[seat].reposts_at = @now
-      @record(seat, :switched_on)
+      @histories[seat].record(@now, :switched_on)
     }
     :off => {
       @fleet.restart(seat)
       @devices[seat].off_until = until_switched_on
-      @record(seat, :switched_off)
+      @histories[seat].record(@now, :switched_off)
     }
     :asks(named) => {
-      if named is some(number) { @record(seat, :asked_for(number)) }
+      @devices[seat].named_number = named
+      if named is some(number) { @histories[seat].record(@now, :asked_for(number)) }
       @join(seat, named)
     }
     :moves(place) => {
       @devices[seat].place = place
-      @record(seat, :moved(place))
+      @histories[seat].record(@now, :moved(place))
     }
   }
 }
@@ -270,7 +219,8 @@ fn Simulation.join(edit self, seat: Seat, named: CallNumber?) {
 
   @fleet.join(seat, named)
   @teams.push(seat)
-  @record_progress(seat, none)
+  @histories[seat].record_progress(@now, @fleet.radios[seat], none)
+  @devices[seat].reposts_at = @now + repost_interval
 }
 
 fn Simulation.restart(edit self, seat: Seat, downtime: Int) {
@@ -281,7 +231,7 @@ fn Simulation.restart(edit self, seat: Seat, downtime: Int) {
   @devices[seat].off_until = back_at
   @devices[seat].reposts_at = back_at
   if @fleet.radios[seat].suggestion() is some(kept) {
-    @record(seat, :restarted(back_at - @now, kept))
+    @histories[seat].record(@now, :restarted(back_at - @now, kept))
   }
 }
 
@@ -368,28 +318,8 @@ fn Simulation.deliver(edit self, index: Size) {
   seat = @fleet.air[index].to
   earlier = @fleet.radios[seat].suggestion()
   @fleet.deliver(index)
-  @record_progress(seat, earlier)
-}
-
-// Records what a team's radio has just done, by comparing its suggestion with the one that it had.
-fn Simulation.record_progress(edit self, seat: Seat, earlier: Suggestion?) {
-  own = @fleet.radios[seat].suggestion() else return
-  if own == earlier { return }
-
-  if earlier?.attempt != own.attempt {
-    if earlier is some(clashing) {
-      board = @fleet.radios[seat].board
-      event = Event.clashed(clashing.number, board.rivals(seat, clashing.number), board.rank(seat))
-      @record(seat, event)
-    }
-
-    @record(seat, :suggested(own))
+  @histories[seat].record_progress(@now, @fleet.radios[seat], earlier)
+  if @fleet.radios[seat].suggestion()?.attempt != earlier?.attempt {
     @devices[seat].reposts_at = @now + repost_interval
   }
-
-  if own.is_settled { @record(seat, :settled(own.number)) }
-}
-
-fn Simulation.record(edit self, seat: Seat, take event: Event) {
-  @devices[seat].history.push(Entry { tick: @now, event })
 }

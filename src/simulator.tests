@@ -15,7 +15,7 @@ fn Simulation.numbers(self) -> List<CallNumber> {
 // most one settlement. That has to agree with what its radio says at the end.
 fn Simulation.check_history(self, seat: Seat) {
   var attempts = 0, trying: CallNumber? = none, settled: CallNumber? = none
-  for entry in @devices[seat].history {
+  for entry in @histories[seat].entries {
     match entry.event {
       :asked_for(_) => expect @day is not none and attempts == 0
       :suggested(suggestion) => {
@@ -99,9 +99,9 @@ test "when every message is lost, teams keep posting until patience runs out" {
 test "every restart happens, before or after settling, and a radio is silent while it's off" {
   simulation = run(Settings { standby: 0, restarts: 20, seed: each(0..5) })
   var restarts = 0
-  for device in simulation.devices {
+  for history in simulation.histories {
     var off_until = 0
-    for entry in device.history {
+    for entry in history.entries {
       if entry.event is :restarted(downtime, _) {
         restarts += 1
         off_until = max(off_until, entry.tick + downtime)
@@ -135,8 +135,9 @@ test "teams that were cut off get their own numbers once they're back in range" 
 }
 
 test "a seed decides the whole run" {
-  expect run(Settings { seed: 7 }).devices == run(Settings { seed: 7 }).devices
-  expect run(Settings { seed: 7 }).devices != run(Settings { seed: 8 }).devices
+  (first, again) = (run(Settings { seed: 7 }), run(Settings { seed: 7 }))
+  expect first.devices == again.devices and first.histories == again.histories
+  expect first.devices != run(Settings { seed: 8 }).devices
 }
 
 test "different seeds give different rosters, however large they are" {
@@ -161,7 +162,8 @@ fn watch(take start: Simulation, finished: Simulation, check: fn(Simulation, Sim
     check(earlier, simulation)
   }
 
-  expect simulation.devices == finished.devices and simulation.traffic == finished.traffic
+  expect simulation.devices == finished.devices and simulation.histories == finished.histories
+  expect simulation.traffic == finished.traffic
 }
 
 // This goes by the plan, and not by what the simulator has noted of it.
@@ -352,10 +354,10 @@ test "a clash is recorded with the rivals and the rank that the team's board gav
   while not simulation.fleet.air.is_empty() {
     index = rng.below(simulation.fleet.air.size)
     seat = simulation.fleet.air[index].to
-    recorded = simulation.devices[seat].history.size
+    recorded = simulation.histories[seat].entries.size
     simulation.land(index)
 
-    entries = simulation.devices[seat].history[recorded..]
+    entries = simulation.histories[seat].entries[recorded..]
     if entries.first()?.event is some(:clashed(number, rivals, rank)) {
       var place = 1, holders = List<Seat>()
       for other, slot in simulation.fleet.radios[seat].board.slots {
@@ -374,10 +376,12 @@ test "a clash is recorded with the rivals and the rank that the team's board gav
 
 test "teams arrive all through the spread, and make their first suggestion on arriving" {
   settings = Settings { teams: 40, standby: 0, spread: each(0, 3, 1000), restarts: 0 }
-  teams = run(settings).devices.filter(device => device.member.role is :team)
-  expect teams.all(team => team.history[0].tick == team.arrives_at <= settings.spread)
-  expect teams.any(team => 10 * team.arrives_at <= settings.spread)
-  expect teams.any(team => 10 * team.arrives_at >= 9 * settings.spread)
+  simulation = run(settings)
+  arrivals = simulation.teams.map(seat => simulation.devices[seat].arrives_at)
+  expect simulation.teams.map(seat => simulation.histories[seat].entries[0].tick) == arrivals
+  expect arrivals.size == 40 and arrivals.all(tick => tick <= settings.spread)
+  expect arrivals.any(tick => 10 * tick <= settings.spread)
+  expect arrivals.any(tick => 10 * tick >= 9 * settings.spread)
 }
 
 test "a team's history has each planned restart, and none cuts an earlier one short" (
@@ -386,7 +390,8 @@ test "a team's history has each planned restart, and none cuts an earlier one sh
 ) {
   settings = Settings { restarts, seed }
   plan = Simulation(settings)
-  for seat, device in run(settings).devices {
+  simulation = run(settings)
+  for seat, device in simulation.devices {
     if device.member.role is not :team { continue }
 
     var planned = plan.planned_restarts.filter(restart => restart.seat == seat).reversed()
@@ -395,7 +400,7 @@ test "a team's history has each planned restart, and none cuts an earlier one sh
       planned[at].downtime = max(planned[at].downtime, ticks_left)
     }
 
-    recorded = device.history.filter_map(entry => {
+    recorded = simulation.histories[seat].entries.filter_map(entry => {
       if entry.event is :restarted(downtime, _) {
         Restart { tick: entry.tick, seat, downtime }
       } else {
@@ -415,7 +420,7 @@ test "a team's radio is off exactly when the latest restart in its history says 
   watch_ticks(Settings { teams, standby: 0, absent: 0, restarts, seed }, (_, later) => {
     for seat, device in later.devices {
       var back_at = device.arrives_at
-      for entry in device.history {
+      for entry in later.histories[seat].entries {
         if entry.event is :restarted(downtime, _) { back_at = entry.tick + downtime }
       }
 
@@ -467,8 +472,8 @@ test "a run ends once all that's planned is over and nobody waits, or patience r
   }
 
   simulation = run(settings)
-  settled_at = simulation.devices
-    .flat_map(device => device.history)
+  settled_at = simulation.histories
+    .flat_map(history => history.entries)
     .filter(entry => entry.event is :settled(_))
     .map(entry => entry.tick)
   expect simulation.now
@@ -525,9 +530,9 @@ test "on any day, a tick lands only what was in the air, so an attempt takes at 
     expect later.fleet.air.size >= later.messages_sent() - earlier.messages_sent()
   })
 
-  for device in finished.devices {
+  for history in finished.histories {
     var began_at = 0
-    for entry in device.history {
+    for entry in history.entries {
       match entry.event {
         :suggested(_) => began_at = entry.tick
         :clashed(_, _, _) | :settled(_) =>
@@ -555,9 +560,9 @@ test "after any day, every team has its own number once all the radios gather" (
   plan = day_of(lines)
   simulation = run(Settings { loss, repeats, seed, steady }, plan)
   expect Set.of(simulation.numbers()).size == plan.steps.count(step => step.action is :asks(_))
-  for seat, device in simulation.devices {
+  for seat, history in simulation.histories {
     simulation.check_history(seat)
-    for entry in device.history {
+    for entry in history.entries {
       if entry.event is :suggested(own) {
         asked = plan.steps.count(step => step.action is :asks(_) and step.tick <= entry.tick)
         expect own.number < 2 * asked
@@ -579,10 +584,10 @@ fn check_visits(plan: Day, repeats: Percent, seed: Int) {
   simulation = run(Settings { steady: true, loss: 0, repeats, patience: 30, seed }, plan)
   seats = List.filled_by(plan.members.size, seat => Seat(seat))
   for team in simulation.teams {
-    history = simulation.devices[team].history
+    history = simulation.histories[team].entries
     asked = history.first_where(entry => entry.event is :suggested(_)) else panic("it has asked")
     ends = history.filter(entry => entry.event is :settled(_) | :clashed(_, _, _))
-    last_start = simulation.devices[team].settled_tick() else (simulation.now - 14)
+    last_start = simulation.histories[team].settled_tick() else (simulation.now - 14)
     for first in asked.tick..=last_start {
       place = place_at(plan, team, first)
       company = seats.filter(seat => stays_15_ticks(plan, seat, place, first))
