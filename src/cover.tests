@@ -3,10 +3,11 @@ import ./roster { Member }
 type Spot = off | base | hill | quarry
 
 test "there's cover exactly if one place has more than half of the roster on" (spots: List<Spot>) {
+  back_at: Tick? = each(none, 1)
   devices = spots.map(spot => Device {
     member: Member { id: 0, name: "", role: :standby },
     place: if spot is :off { "base" } else { spot.name },
-    off_until: if spot is :off { 1 } else { 0 },
+    on_from: if spot is :off { back_at } else { 0 },
   })
 
   expect has_cover(devices, 0)

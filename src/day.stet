@@ -1,15 +1,12 @@
 // Reads the file for --day, which has a roster and then what each radio does and when.
 import io
 import ./board { CallNumber, Seat }
+import ./plan { Action, Plan, Step }
 import ./roster { Member }
 
 const last_tick = 1_000_000
 const max_name_size = 20
 const max_named_number = 999
-
-pub type Action = on | off | asks(named: CallNumber?) | moves(place: Text)
-
-pub data Step { tick: Int, seat: Seat, action: Action }
 
 pub table Mistake | message: LogLine {
   bad_radio       | "expected radio NAME IDENTIFIER"
@@ -36,19 +33,19 @@ pub table Mistake | message: LogLine {
 pub data WrongLine { number: Int, mistake: Mistake }
 
 // The lines that have been read so far.
-pub type Day {
-  pub readonly members: List<Member> = [],  // by seat, so in order of identifier
-  pub readonly steps: List<Step> = [],
+type Day {
+  members: List<Member> = [],  // by seat, so in order of identifier
+  steps: List<Step> = [],
   seats: Map<Text, Seat> = Map(),
   switched_on: Set<Seat> = Set(),
   off_count: Int = 0,
   line_count: Int = 0,
 }
   claim @members.size <= 500
-  claim @steps.count(step => step.action is :off) == @off_count <= 100_000
+  claim @steps.count(step => step.action is :off | :restarts(_)) == @off_count <= 100_000
 
 // A line ends with LF, CR LF or CR alone. This stops at the first wrong line.
-pub fn read(path: Path) -> Day {
+pub fn read(path: Path) -> Plan {
   var so_far = Day {}
 
   // The reader ends a line only at LF or CR LF, so any CR that's left is a line end of its own.
@@ -56,7 +53,7 @@ pub fn read(path: Path) -> Day {
     for line in lines.split('\r') { so_far.add_line(line) }
   })
 
-  so_far
+  Plan(take so_far.members, take so_far.steps)
 }
 
 // This takes bytes, since a comment needn't be UTF-8.
@@ -122,6 +119,7 @@ fn Day.apply(edit self, take step: Step) {
     }
     :asks(_) => @members[step.seat].role = :team
     :moves(_) => {}
+    :arrives | :restarts(_) => panic("a day's file has no words for these")
   }
 
   @steps.push(step)

@@ -2,13 +2,13 @@ import system { FakeDisk }
 import ./roster { Role, id_text }
 
 // Saves this on a fake disk, and reads it back as the program does.
-pub fn parse(file: [u8]) -> Day {
+pub fn parse(file: [u8]) -> Plan {
   var disk = FakeDisk.new()
   disk.files["day.txt"] = file
   with Fs, Disk = take disk { read("day.txt") }
 }
 
-pub fn day_of(lines: [Text]) -> Day { parse(lines.join("\n")) }
+pub fn day_of(lines: [Text]) -> Plan { parse(lines.join("\n")) }
 
 const pair = "radio Ash 0000-0000-0000-000B\nradio Elm 0000-0000-0000-000A\n"
 
@@ -89,7 +89,7 @@ test "a comment changes nothing, unless it starts with a digit after an asks wit
   )
   space = each("", " ", " \t ")
   rest = each("", "2", "nd", " #3")
-  plain = parse(roster + events + "\n")  // This makes a last line count, even if it's empty.
+  plain = parse(roster + events)
   for code in 0..256 {
     first = u8(code)
     if first is '\n' | '\r' { continue }
@@ -162,6 +162,6 @@ test "the 500th radio is read, and the 501st is wrong" {
 }
 
 test "the 100,000th off is read, and the 100,001st is wrong, whichever radio it's for" {
-  var day = parse(pair + "0 Ash on\n0 Ash off\n".repeat(100_000) + "0 Elm on")
-  expect day.add_line("0 Elm off") fails WrongLine { number: 200_004, mistake: :too_many_offs }
+  file = pair + "0 Ash on\n0 Ash off\n".repeat(100_000) + "0 Elm on\n0 Elm off"
+  expect parse(file) fails WrongLine { number: 200_004, mistake: :too_many_offs }
 }

@@ -6,13 +6,9 @@ pub type Tick = Int
 
 pub data Device {
   member: Member,
-  arrives_at: Tick = 0,
   place: Text = "base",
-  off_until: Tick = 0,
-  reposts_at: Tick = 0,
+  on_from: Tick? = none,  // It's off until then, or if this is none, until it's switched on.
   named_number: CallNumber? = none,  // the number that its team asked for
 }
 
-pub fn Device.is_on(self, now: Tick) -> Bool {
-  @member.role is not :absent and now >= @arrives_at and now >= @off_until
-}
+pub fn Device.is_on(self, now: Tick) -> Bool { @on_from is some(tick) and now >= tick }

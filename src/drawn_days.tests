@@ -1,7 +1,7 @@
 // Days that are drawn from a seed for other tests, and what their files say of each radio.
 import random
 import ./board { Seat }
-import ./day { Day }
+import ./plan { Plan }
 import ./roster { id_text }
 
 // The lines of a day with up to 6 radios. Many of its events share a tick, or interrupt an
@@ -30,7 +30,7 @@ pub fn draw_lines(seed: Int) -> List<Text> {
 }
 
 // Where a radio is after that tick's events, going by the file alone.
-pub fn place_at(plan: Day, seat: Seat, tick: Int) -> Text {
+pub fn place_at(plan: Plan, seat: Seat, tick: Int) -> Text {
   var place = "base"
   for step in plan.steps {
     if step.seat == seat and step.tick <= tick and step.action is :moves(to) { place = to }
@@ -39,7 +39,7 @@ pub fn place_at(plan: Day, seat: Seat, tick: Int) -> Text {
   place
 }
 
-pub fn is_on_at(plan: Day, seat: Seat, tick: Int) -> Bool {
+pub fn is_on_at(plan: Plan, seat: Seat, tick: Int) -> Bool {
   steps = plan.steps.filter(step => step.seat == seat and step.tick <= tick)
   steps.count(step => step.action is :on) > steps.count(step => step.action is :off)
 }

@@ -1,7 +1,8 @@
 // Compares the simulator with a slow, plain model of a day, on days that are drawn from a seed.
 import ./board { Board, CallNumber }
-import ./day { Day, day_of }
+import ./day { day_of }
 import ./drawn_days { draw_lines, is_on_at, place_at }
+import ./plan { Plan }
 import ./radio { Message, Radio }
 import ./settings { Settings }
 import ./simulator { Traffic }
@@ -36,7 +37,7 @@ fn first_suggestion(take radio: Radio, named: CallNumber?) -> CallNumber? {
   radio.suggestion()?.number
 }
 
-fn Model.run_tick(edit self, plan: Day) {
+fn Model.run_tick(edit self, plan: Plan) {
   for step in plan.steps.filter(step => step.tick == @now) {
     match step.action {
       :on => @due[step.seat] = @now
@@ -47,6 +48,7 @@ fn Model.run_tick(edit self, plan: Day) {
         expect @radios[step.seat].suggestion()?.number == first
       }
       :moves(_) => {}
+      :arrives | :restarts(_) => panic("this isn't a day")
     }
   }
 
@@ -65,7 +67,7 @@ fn Model.run_tick(edit self, plan: Day) {
   }
 }
 
-fn run_model(plan: Day, patience: Int) -> Model {
+fn run_model(plan: Plan, patience: Int) -> Model {
   size = plan.members.size
   radios = List.filled_by(size, seat => Radio(seat, Board.blank(size)))
   var model = Model { radios, due: List.filled(size, 0) }

@@ -1,7 +1,8 @@
 import ./board { Suggestion }
-import ./day { Day, day_of }
+import ./day { day_of }
 import ./drawn_days { draw_lines, is_on_at, place_at }
 import ./history { Entry }
+import ./plan { Plan, arrival_of }
 import ./roster { id_text }
 import ./settings { Percent, Settings }
 
@@ -35,7 +36,9 @@ fn seat_named_in(simulation: Simulation, line: Str) -> Seat {
 fn check_histories(simulation: Simulation, sections: [Str]) {
   seats = sections.map(section => seat_named_in(simulation, section.lines()[0]))
   expect Set.of(seats).size == seats.size
-  expect seats.map(seat => simulation.devices[seat].arrives_at).is_sorted()
+  expect seats
+    .map(seat => arrival_of(simulation.plan, seat) else panic("it has arrived"))
+    .is_sorted()
 
   for at, section in sections {
     device = simulation.devices[seats[at]]
@@ -131,13 +134,13 @@ test "a crowd's high ranks and call numbers are printed in full" {
   expect text(simulator.run(settings)).contains(", and ranks 120\n")
 }
 
-fn is_gap(plan: Day, tick: Int) -> Bool {
+fn is_gap(plan: Plan, tick: Int) -> Bool {
   seats = List.filled_by(plan.members.size, seat => Seat(seat))
   places = seats.filter(seat => is_on_at(plan, seat, tick)).map(seat => place_at(plan, seat, tick))
   places.all(place => 2 * places.count(other => other == place) <= seats.size)
 }
 
-fn gaps_line(plan: Day, end: Int) -> Text {
+fn gaps_line(plan: Plan, end: Int) -> Text {
   is_in = List.filled_by(end + 1, tick => is_gap(plan, tick))
   var gaps = List<Text>(), first = 0
   for tick in 0..=end {

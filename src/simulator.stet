@@ -1,14 +1,13 @@
-// Drives a fleet through time. It decides when teams arrive and radios restart, unless a day's file
-// says so, and what becomes of each message. It can change the radios only through Fleet's methods.
+// Drives a fleet through time. It follows a plan, and decides what becomes of each message. It can
+// change the radios only through Fleet's methods.
 import random
 import ./board { CallNumber, Seat }
 import ./cover { Gaps, has_cover, is_covered }
-import ./day { Action, Day }
 import ./device { Device, Tick }
 import ./fleet { Fleet }
 import ./history { History }
+import ./plan { Action, Plan }
 import ./radio { Message }
-import ./roster
 import ./settings { Percent, Settings }
 
 // A message has one chance in this many of landing on each tick, so messages overtake each other.
@@ -18,22 +17,12 @@ const mean_delay = 3
 // A waiting team posts again after this many ticks, which is two round trips on average.
 const repost_interval = 4 * mean_delay
 
-// Restarts go on for this many ticks after the last team could arrive, so that some hit settled
-// teams.
-const restart_window = 40
-
-const max_downtime = 20
-
-// A radio that's switched off is off until this tick, which no run reaches.
-const until_switched_on = Int.max_value()
-
-data Restart { tick: Tick, seat: Seat, downtime: Int }
-
 // What became of the messages that landed. Those that are `missed` were for a radio that was off or
 // out of range.
 pub data Traffic { heard: Int = 0, repeated: Int = 0, lost: Int = 0, missed: Int = 0 }
 
 pub type Simulation {
+  pub readonly plan: Plan,
   pub readonly fleet: Fleet,
   pub readonly devices: List<Device>,     // by seat
   pub readonly histories: List<History>,  // by seat
@@ -41,9 +30,8 @@ pub type Simulation {
   pub readonly traffic: Traffic = Traffic {},
   pub readonly now: Tick = 0,
   pub readonly gaps: Gaps? = none,  // These are kept only for a day.
-  day: Day? = none,
   steps_taken: Size = 0,
-  planned_restarts: List<Restart> = [],  // The next one is last.
+  posts_at: List<Tick?>,  // by seat, when a team is next due to post, or none if it isn't one yet
   landing_ticks: List<Tick> = [],  // In a steady run, there's one for each message in the air.
   air_at_start: ProofOnly<List<Message>> = proof_only([]),  // as it was when this tick began
   settings: Settings,
@@ -51,21 +39,16 @@ pub type Simulation {
 }
   // No run is larger than this, since its memory grows with the cube of the count of teams.
   claim @devices.size == @fleet.radios.size <= 500
-  claim @planned_restarts.size <= 100_000
+  claim @plan.steps.count(step => step.action is :off | :restarts(_)) <= 100_000
 
   // A steady run notes landing ticks only for messages that have been sent.
   claim if @settings.steady { @landing_ticks.size <= @fleet.air.size }
 
 // Runs until all that's planned has happened and no team that's on is waiting, or else patience
 // runs out. Without a day, the roster and the plan are drawn from the seed.
-pub fn run(settings: Settings, take day: Day? = none) -> Simulation {
-  var simulation = if take day is some(given) {
-    Simulation.of_day(given, settings)
-  } else {
-    Simulation(settings)
-  }
-
-  last_planned = simulation.last_planned_tick()
+pub fn run(settings: Settings, take day: Plan? = none) -> Simulation {
+  var simulation = Simulation(settings, day)
+  last_planned = max(simulation.plan.last_tick(), settings.reconnect else 0)
   loop {
     simulation.run_tick()
     if simulation.now >= last_planned and not simulation.has_waiting_team_on() { break }
@@ -76,48 +59,21 @@ pub fn run(settings: Settings, take day: Day? = none) -> Simulation {
   simulation
 }
 
-fn Simulation.new(settings: Settings) -> Simulation {
-  var rng = random.new(settings.seed), devices = List<Device>()
-  members = roster.draw(settings, edit rng)
-  for member in members {
-    arrives_at = if member.role is :team { rng.between(0, settings.spread) } else { 0 }
-    devices.push(Device { member, arrives_at })
+fn Simulation.new(settings: Settings, take day: Plan? = none) -> Simulation {
+  var rng = random.new(settings.seed)
+  gaps = day.map(_ => Gaps())
+  plan = take day else Plan.draw(settings, edit rng)
+  size = plan.members.size
+  Simulation {
+    fleet: Fleet(size),
+    devices: plan.members.map(member => Device { member }),
+    histories: List.filled(size, History()),
+    posts_at: List.filled(size, none),
+    gaps,
+    plan,
+    settings,
+    rng,
   }
-
-  planned_restarts = plan_restarts(devices, settings, edit rng)
-  histories = List.filled(members.size, History())
-  Simulation { fleet: Fleet(members.size), devices, histories, planned_restarts, settings, rng }
-}
-
-fn Simulation.of_day(take day: Day, settings: Settings) -> Simulation {
-  devices = day.members.map(member => Device { member, off_until: until_switched_on })
-  rng = random.new(settings.seed)
-  histories = List.filled(devices.size, History())
-  Simulation { fleet: Fleet(devices.size), devices, histories, gaps: Gaps(), day, settings, rng }
-}
-
-fn plan_restarts(devices: [Device], settings: Settings, edit rng: random.Rng) -> List<Restart> {
-  var present = List<Seat>(), restarts = List<Restart>()
-  for seat, device in devices {
-    if device.member.role is not :absent { present.push(seat) }
-  }
-
-  for _ in 0..settings.restarts {
-    seat = rng.choice(present) else break
-    tick = rng.between(devices[seat].arrives_at + 1, settings.spread + restart_window)
-    restarts.push(Restart { tick, seat, downtime: rng.between(1, max_downtime) })
-  }
-
-  restarts.sort_by(restart => -restart.tick)
-  restarts
-}
-
-fn Simulation.last_planned_tick(self) -> Tick {
-  if @day is some(day) { return day.steps.last()?.tick else 0 }
-
-  arrivals = @devices.map(device => device.arrives_at)
-  recoveries = @planned_restarts.map(restart => restart.tick + restart.downtime)
-  max((arrivals + recoveries).max() else 0, @settings.reconnect else 0)
 }
 
 pub fn Simulation.has_waiting_team(self) -> Bool { @fleet.radios.any(radio => radio.is_waiting()) }
@@ -144,14 +100,9 @@ fn Simulation.run_tick(edit self) {
 fn Simulation.follow_plan(edit self) {
   claim (old @fleet.air).is_prefix_of(@fleet.air)
 
-  while @day is some(day) and day.steps.get(@steps_taken) is some(next) and next.tick == @now {
+  while @plan.steps.get(@steps_taken) is some(next) and next.tick == @now {
     @act(next.seat, next.action)
     @steps_taken += 1
-  }
-
-  while @planned_restarts.last() is some(next) and next.tick == @now {
-    @restart(next.seat, next.downtime)
-    _ = @planned_restarts.pop()
   }
 }
 
@@ -184,7 +135,7 @@ fn Simulation.exchange_messages(edit self, carried_over: Size) {
   if @settings.steady { @land_in_order() } else { @land_at_random(carried_over) }
 
   for seat in 0..@devices.size {
-    if @devices[seat].member.role is :team and @devices[seat].is_on(@now) { @run_team(seat) }
+    if @posts_at[seat] is some(tick) and tick <= @now and @devices[seat].is_on(@now) { @post(seat) }
   }
 
   if @settings.steady { @landing_ticks.grow_to(@fleet.air.size, @now + mean_delay) }
@@ -193,13 +144,11 @@ fn Simulation.exchange_messages(edit self, carried_over: Size) {
 fn Simulation.act(edit self, seat: Seat, action: Action) {
   match action {
     :on => {
-      @devices[seat].off_until = @now
-      @devices[seat].reposts_at = @now
+      @devices[seat].on_from = @now
       @histories[seat].record(@now, :switched_on)
     }
     :off => {
-      @fleet.restart(seat)
-      @devices[seat].off_until = until_switched_on
+      @switch_off(seat, none)
       @histories[seat].record(@now, :switched_off)
     }
     :asks(named) => {
@@ -211,7 +160,38 @@ fn Simulation.act(edit self, seat: Seat, action: Action) {
       @devices[seat].place = place
       @histories[seat].record(@now, :moved(place))
     }
+    :arrives => {
+      @devices[seat].on_from = @now
+      if @devices[seat].member.role is :team { @posts_at[seat] = @now }
+    }
+    :restarts(downtime) => {
+      // The radio may be off for longer already, from an earlier restart.
+      on_from = @devices[seat].on_from else panic("a radio restarts only after it has arrived")
+      back_at = max(on_from, @now + downtime)
+      @switch_off(seat, back_at)
+      if @fleet.radios[seat].suggestion() is some(kept) {
+        @histories[seat].record(@now, :restarted(back_at - @now, kept))
+      }
+    }
   }
+}
+
+// The radio loses its memory, so a team is due to post again as soon as it's back on.
+fn Simulation.switch_off(edit self, seat: Seat, until: Tick?) {
+  @fleet.restart(seat)
+  @devices[seat].on_from = until
+  if @posts_at[seat] is not none { @posts_at[seat] = @now }
+}
+
+// A team that has just arrived posts by asking. One that has settled has nothing to send.
+fn Simulation.post(edit self, seat: Seat) {
+  proved require seat < @devices.size and @devices[seat].is_on(@now)
+  claim @is_quiet_since(old self)
+
+  if @fleet.radios[seat].suggestion() is none { return @join(seat, none) }
+
+  @fleet.repost(seat)
+  @posts_at[seat] = @now + repost_interval
 }
 
 fn Simulation.join(edit self, seat: Seat, named: CallNumber?) {
@@ -220,31 +200,7 @@ fn Simulation.join(edit self, seat: Seat, named: CallNumber?) {
   @fleet.join(seat, named)
   @teams.push(seat)
   @histories[seat].record_progress(@now, @fleet.radios[seat], none)
-  @devices[seat].reposts_at = @now + repost_interval
-}
-
-fn Simulation.restart(edit self, seat: Seat, downtime: Int) {
-  @fleet.restart(seat)
-
-  // The radio may be off for longer already, from an earlier restart.
-  back_at = max(@devices[seat].off_until, @now + downtime)
-  @devices[seat].off_until = back_at
-  @devices[seat].reposts_at = back_at
-  if @fleet.radios[seat].suggestion() is some(kept) {
-    @histories[seat].record(@now, :restarted(back_at - @now, kept))
-  }
-}
-
-fn Simulation.run_team(edit self, seat: Seat) {
-  proved require seat < @devices.size and @devices[seat].is_on(@now)
-  claim @is_quiet_since(old self)
-
-  if @fleet.radios[seat].suggestion() is none {
-    if @day is none { @join(seat, none) }  // In a day, it asks when the file says so.
-  } else if @now >= @devices[seat].reposts_at {
-    @fleet.repost(seat)
-    @devices[seat].reposts_at = @now + repost_interval
-  }
+  @posts_at[seat] = @now + repost_interval
 }
 
 // Nothing reorders the air in a steady run, so the messages that are due are at its front.
@@ -320,6 +276,6 @@ fn Simulation.deliver(edit self, index: Size) {
   @fleet.deliver(index)
   @histories[seat].record_progress(@now, @fleet.radios[seat], earlier)
   if @fleet.radios[seat].suggestion()?.attempt != earlier?.attempt {
-    @devices[seat].reposts_at = @now + repost_interval
+    @posts_at[seat] = @now + repost_interval
   }
 }

@@ -1,6 +1,8 @@
 import ./day { day_of }
 import ./drawn_days { draw_lines, is_on_at, place_at }
+import ./plan { arrival_of, restarts_of }
 import ./radio { Radio }
+import ./roster
 
 type Few = Int where 0 <= it <= 5
 type Spread = Int where 0 <= it <= 150
@@ -14,14 +16,15 @@ fn Simulation.numbers(self) -> List<CallNumber> {
 // A team's history has to be attempts 1, 2, 3 and so on, with a clash between each two, and then at
 // most one settlement. That has to agree with what its radio says at the end.
 fn Simulation.check_history(self, seat: Seat) {
+  is_day = @gaps is not none
   var attempts = 0, trying: CallNumber? = none, settled: CallNumber? = none
   for entry in @histories[seat].entries {
     match entry.event {
-      :asked_for(_) => expect @day is not none and attempts == 0
+      :asked_for(_) => expect is_day and attempts == 0
       :suggested(suggestion) => {
         attempts += 1
         expect suggestion.attempt == attempts and trying is none and settled is none
-        expect suggestion.number < 2 * @teams_arrived_by(entry.tick)
+        expect suggestion.number < 2 * teams_by(@plan, entry.tick)
         trying = suggestion.number
       }
       :clashed(number, rivals, _) => {
@@ -30,14 +33,14 @@ fn Simulation.check_history(self, seat: Seat) {
       }
       :settled(number) => {
         expect trying.take() == number
-        expect 2 * @radios_arrived_by(entry.tick) > @devices.size
+        expect 2 * radios_by(@plan, entry.tick) > @devices.size
         settled = number
       }
       :restarted(_, kept) => {
         expect kept.attempt == attempts
         expect kept.number == if kept.is_settled { settled } else { trying }
       }
-      :switched_on | :switched_off | :moved(_) => expect @day is not none
+      :switched_on | :switched_off | :moved(_) => expect is_day
     }
   }
 
@@ -45,12 +48,18 @@ fn Simulation.check_history(self, seat: Seat) {
   expect settled == @fleet.radios[seat].settled_number()
 }
 
-fn Simulation.teams_arrived_by(self, tick: Tick) -> Int {
-  @devices.count(device => device.member.role is :team and device.arrives_at <= tick)
+// How many teams have taken part by the end of that tick.
+fn teams_by(plan: Plan, tick: Tick) -> Int {
+  plan.steps.count(step => {
+    is_team = plan.members[step.seat].role is :team
+    is_team and step.tick <= tick and step.action is :asks(_) | :arrives
+  })
 }
 
-fn Simulation.radios_arrived_by(self, tick: Tick) -> Int {
-  @devices.count(device => device.member.role is not :absent and device.arrives_at <= tick)
+// How many radios have been on by the end of that tick.
+fn radios_by(plan: Plan, tick: Tick) -> Int {
+  steps = plan.steps.filter(step => step.tick <= tick and step.action is :on | :arrives)
+  Set.of(steps.map(step => step.seat)).size
 }
 
 test "with a majority every team gets its own number, and without one none does" (
@@ -167,12 +176,9 @@ fn watch(take start: Simulation, finished: Simulation, check: fn(Simulation, Sim
 }
 
 // This goes by the plan, and not by what the simulator has noted of it.
-fn is_off(plan: Simulation, seat: Seat, tick: Tick) -> Bool {
-  plan.devices[seat].member.role is :absent
-    or tick < plan.devices[seat].arrives_at
-    or plan.planned_restarts.any(restart => {
-      restart.seat == seat and restart.tick <= tick < restart.tick + restart.downtime
-    })
+fn is_off(plan: Plan, seat: Seat, now: Tick) -> Bool {
+  arrival = arrival_of(plan, seat) else return true
+  now < arrival or restarts_of(plan, seat).any(((tick, downtime)) => tick <= now < tick + downtime)
 }
 
 test "a restart wipes a radio's memory, and one that's off neither hears nor sends" (
@@ -183,34 +189,17 @@ test "a restart wipes a radio's memory, and one that's off neither hears nor sen
   seed: Int,
 ) {
   settings = Settings { teams, standby, absent, restarts, patience: 30, seed }
-  plan = Simulation(settings)
+  plan = Simulation(settings).plan
   watch_ticks(settings, (earlier, later) => {
     for seat, radio in earlier.fleet.radios {
       if not is_off(plan, seat, later.now) { continue }
 
-      is_restarting =
-        plan.planned_restarts.any(restart => restart.seat == seat and restart.tick == later.now)
+      is_restarting = restarts_of(plan, seat).any(((tick, _)) => tick == later.now)
       expect later.fleet.radios[seat]
         == if is_restarting { Radio(seat, radio.board) } else { radio }
       expect later.fleet.air.all(message => message.from != seat or earlier.fleet.air.has(message))
     }
   })
-}
-
-test "restarts hit teams and radios on standby, from arrival to 40 ticks after the spread" {
-  plan = Simulation(Settings { teams: 2, standby: 2, absent: 2, spread: 10, restarts: 4000 })
-  expect plan.planned_restarts.size == 4000
-  for seat, device in plan.devices {
-    restarts = plan.planned_restarts.filter(restart => restart.seat == seat)
-    if device.member.role is :absent {
-      expect restarts.is_empty()
-    } else {
-      ticks = restarts.map(restart => restart.tick)
-      downtimes = restarts.map(restart => restart.downtime)
-      expect ticks.min() == device.arrives_at + 1 and ticks.max() == 50
-      expect downtimes.min() == 1 and downtimes.max() == 20
-    }
-  }
 }
 
 // One team posts to 200 radios on standby, and all of those posts land at once.
@@ -331,13 +320,13 @@ test "on every tick, a radio can be reached exactly if it's on and no ridge is i
   seed: Int,
 ) {
   settings = Settings { standby: 2, cut_off, reconnect, restarts, patience: 30, seed }
-  plan = Simulation(settings)
+  plan = Simulation(settings).plan
   watch_ticks(settings, (_, later) => {
     is_ridge_in_force = later.now < (reconnect else Int.max_value())
-    for to, receiver in plan.devices {
+    for to, receiver in plan.members {
       is_listening = not is_off(plan, to, later.now)
-      for from, sender in plan.devices {
-        is_blocked = is_ridge_in_force and sender.member.is_cut_off != receiver.member.is_cut_off
+      for from, sender in plan.members {
+        is_blocked = is_ridge_in_force and sender.is_cut_off != receiver.is_cut_off
         expect later.can_reach(from, to) == (is_listening and not is_blocked)
       }
     }
@@ -377,7 +366,7 @@ test "a clash is recorded with the rivals and the rank that the team's board gav
 test "teams arrive all through the spread, and make their first suggestion on arriving" {
   settings = Settings { teams: 40, standby: 0, spread: each(0, 3, 1000), restarts: 0 }
   simulation = run(settings)
-  arrivals = simulation.teams.map(seat => simulation.devices[seat].arrives_at)
+  arrivals = simulation.teams.filter_map(seat => arrival_of(simulation.plan, seat))
   expect simulation.teams.map(seat => simulation.histories[seat].entries[0].tick) == arrivals
   expect arrivals.size == 40 and arrivals.all(tick => tick <= settings.spread)
   expect arrivals.any(tick => 10 * tick <= settings.spread)
@@ -389,23 +378,19 @@ test "a team's history has each planned restart, and none cuts an earlier one sh
   seed: Int,
 ) {
   settings = Settings { restarts, seed }
-  plan = Simulation(settings)
+  plan = Simulation(settings).plan
   simulation = run(settings)
   for seat, device in simulation.devices {
     if device.member.role is not :team { continue }
 
-    var planned = plan.planned_restarts.filter(restart => restart.seat == seat).reversed()
-    for at in 1..planned.size {
-      ticks_left = planned[at - 1].tick + planned[at - 1].downtime - planned[at].tick
-      planned[at].downtime = max(planned[at].downtime, ticks_left)
+    var planned = List<(Tick, Int)>(), back_at = 0
+    for (tick, downtime) in restarts_of(plan, seat) {
+      back_at = max(back_at, tick + downtime)
+      planned.push((tick, back_at - tick))
     }
 
     recorded = simulation.histories[seat].entries.filter_map(entry => {
-      if entry.event is :restarted(downtime, _) {
-        Restart { tick: entry.tick, seat, downtime }
-      } else {
-        none
-      }
+      if entry.event is :restarted(downtime, _) { (entry.tick, downtime) } else { none }
     })
 
     expect recorded == planned
@@ -418,8 +403,8 @@ test "a team's radio is off exactly when the latest restart in its history says 
   seed: Int,
 ) {
   watch_ticks(Settings { teams, standby: 0, absent: 0, restarts, seed }, (_, later) => {
-    for seat, device in later.devices {
-      var back_at = device.arrives_at
+    for seat in 0..teams {
+      var back_at = arrival_of(later.plan, seat) else panic("every team arrives")
       for entry in later.histories[seat].entries {
         if entry.event is :restarted(downtime, _) { back_at = entry.tick + downtime }
       }
@@ -431,8 +416,8 @@ test "a team's radio is off exactly when the latest restart in its history says 
 
 test "a waiting team posts every 12 ticks to the very end, and at once when it's back on" {
   settings = Settings { teams: 1, standby: 0, absent: 1, restarts: 4, seed: each(0..5) }
-  plan = Simulation(settings)
-  team = plan.devices.find_where(device => device.member.role is :team) else panic("no team")
+  plan = Simulation(settings).plan
+  team = plan.members.find_where(member => member.role is :team) else panic("no team")
 
   var due = 0
   watch_ticks(settings, (earlier, later) => {
@@ -464,11 +449,13 @@ test "a run ends once all that's planned is over and nobody waits, or patience r
   seed: Int,
 ) {
   settings = Settings { standby: 0, absent, cut_off, restarts, reconnect, patience, seed }
-  plan = Simulation(settings)
+  plan = Simulation(settings).plan
   var last_planned = reconnect else 0
-  for device in plan.devices { last_planned = max(last_planned, device.arrives_at) }
-  for restart in plan.planned_restarts {
-    last_planned = max(last_planned, restart.tick + restart.downtime)
+  for seat in 0..plan.members.size {
+    last_planned = max(last_planned, arrival_of(plan, seat) else 0)
+    for (tick, downtime) in restarts_of(plan, seat) {
+      last_planned = max(last_planned, tick + downtime)
+    }
   }
 
   simulation = run(settings)
@@ -492,7 +479,7 @@ test "on any day, a radio that's off sends and hears nothing, and none hears ano
 ) {
   plan = day_of(draw_lines(seed))
   settings = Settings { loss, repeats, patience: 30, seed, steady }
-  watch(Simulation.of_day(plan, settings), run(settings, plan), (earlier, later) => {
+  watch(Simulation(settings, plan), run(settings, plan), (earlier, later) => {
     now = later.now
     for seat, radio in earlier.fleet.radios {
       is_on = is_on_at(plan, seat, now)
@@ -526,7 +513,7 @@ test "on any day, a tick lands only what was in the air, so an attempt takes at 
   plan = day_of(draw_lines(seed))
   settings = Settings { loss, repeats, patience: 30, seed, steady }
   finished = run(settings, plan)
-  watch(Simulation.of_day(plan, settings), finished, (earlier, later) => {
+  watch(Simulation(settings, plan), finished, (earlier, later) => {
     expect later.fleet.air.size >= later.messages_sent() - earlier.messages_sent()
   })
 
@@ -560,27 +547,19 @@ test "after any day, every team has its own number once all the radios gather" (
   plan = day_of(lines)
   simulation = run(Settings { loss, repeats, seed, steady }, plan)
   expect Set.of(simulation.numbers()).size == plan.steps.count(step => step.action is :asks(_))
-  for seat, history in simulation.histories {
-    simulation.check_history(seat)
-    for entry in history.entries {
-      if entry.event is :suggested(own) {
-        asked = plan.steps.count(step => step.action is :asks(_) and step.tick <= entry.tick)
-        expect own.number < 2 * asked
-      }
-    }
-  }
+  for seat in 0..plan.members.size { simulation.check_history(seat) }
 }
 
 // Whether a radio is on at this place for 15 ticks, from just after the events of the first, and
 // neither switches nor moves. This goes by the file alone.
-fn stays_15_ticks(plan: Day, seat: Seat, place: Str, first: Tick) -> Bool {
+fn stays_15_ticks(plan: Plan, seat: Seat, place: Str, first: Tick) -> Bool {
   is_on_at(plan, seat, first) and place_at(plan, seat, first) == place and plan.steps.all(step => {
     step.seat != seat or step.action is :asks(_) or not (first < step.tick < first + 15)
   })
 }
 
 // Expects each 15 ticks that a waiting team spends with a majority to end an attempt.
-fn check_visits(plan: Day, repeats: Percent, seed: Int) {
+fn check_visits(plan: Plan, repeats: Percent, seed: Int) {
   simulation = run(Settings { steady: true, loss: 0, repeats, patience: 30, seed }, plan)
   seats = List.filled_by(plan.members.size, seat => Seat(seat))
   for team in simulation.teams {
