@@ -1,11 +1,12 @@
 // Compares the simulator with a slow, plain model of a day, on days that are drawn from a seed.
 import ./board { Board, CallNumber }
+import ./channel { Traffic }
 import ./day { day_of }
 import ./drawn_days { draw_lines, is_on_at, place_at }
 import ./plan { Plan }
 import ./radio { Message, Radio }
 import ./settings { Settings }
-import ./simulator { Traffic }
+import ./simulator
 
 type Patience = Int where 0 <= it <= 60
 
@@ -85,6 +86,6 @@ test "a steady day ends as the model does" (seed: Int, patience: Patience) {
   plan = day_of(draw_lines(seed))
   model = run_model(plan, patience)
   simulation = simulator.run(Settings { steady: true, loss: 0, repeats: 0, patience }, plan)
-  expect simulation.now == model.now and simulation.traffic == model.traffic
+  expect simulation.now == model.now and simulation.channel.traffic == model.traffic
   expect simulation.fleet.radios == model.radios
 }

@@ -90,7 +90,7 @@ fn totals(simulation: Simulation) -> Text {
 
   lines.add("\nThe run ended at tick {simulation.now}.\n")
 
-  traffic = simulation.traffic
+  traffic = simulation.channel.traffic
   lines.add("Messages: {traffic.heard} heard ({traffic.repeated} of them twice), ")
   lines.add("{traffic.lost} lost, {traffic.missed} out of reach.\n")
   if simulation.gaps is some(gaps) {

@@ -101,7 +101,7 @@ fn check_report(settings: Settings) {
   check_call_numbers(simulation, table_lines)
 
   numbers = simulation.fleet.radios.filter_map(radio => radio.settled_number())
-  traffic = simulation.traffic
+  traffic = simulation.channel.traffic
   var totals: List<Int> = [numbers.size, teams]
   if latest_settlement_in(report) is some(tick) { totals.push(tick) }
   if numbers.max() is some(highest) { totals.extend([highest, 2 * teams - 1]) }

@@ -1,8 +1,10 @@
+import ./channel { Traffic }
 import ./day { day_of }
 import ./drawn_days { draw_lines, is_on_at, place_at }
 import ./plan { arrival_of, restarts_of }
 import ./radio { Radio }
 import ./roster
+import ./settings { Percent }
 
 type Few = Int where 0 <= it <= 5
 type Spread = Int where 0 <= it <= 150
@@ -11,6 +13,10 @@ type Loss = Int where 0 <= it <= 70
 
 fn Simulation.numbers(self) -> List<CallNumber> {
   @fleet.radios.filter_map(radio => radio.settled_number())
+}
+
+fn Simulation.can_reach(self, from: Seat, to: Seat) -> Bool {
+  @channel.can_reach(@devices[from], @devices[to], @now)
 }
 
 // A team's history has to be attempts 1, 2, 3 and so on, with a clash between each two, and then at
@@ -102,7 +108,7 @@ test "when every message is lost, teams keep posting until patience runs out" {
   expect simulation.now == 1200 and simulation.numbers().is_empty()
 
   // Five teams each post to eight radios, on tick 0 and then a hundred times more.
-  expect simulation.traffic == Traffic { lost: 5 * 8 * 101 - simulation.fleet.air.size }
+  expect simulation.channel.traffic == Traffic { lost: 5 * 8 * 101 - simulation.fleet.air.size }
 }
 
 test "every restart happens, before or after settling, and a radio is silent while it's off" {
@@ -172,7 +178,7 @@ fn watch(take start: Simulation, finished: Simulation, check: fn(Simulation, Sim
   }
 
   expect simulation.devices == finished.devices and simulation.histories == finished.histories
-  expect simulation.traffic == finished.traffic
+  expect simulation.channel.traffic == finished.channel.traffic
 }
 
 // This goes by the plan, and not by what the simulator has noted of it.
@@ -200,35 +206,6 @@ test "a restart wipes a radio's memory, and one that's off neither hears nor sen
       expect later.fleet.air.all(message => message.from != seat or earlier.fleet.air.has(message))
     }
   })
-}
-
-// One team posts to 200 radios on standby, and all of those posts land at once.
-fn land_200_posts(loss: Percent, repeats: Percent, seed: Int) -> Simulation {
-  var simulation =
-    Simulation(Settings { teams: 1, standby: 200, absent: 0, spread: 0, loss, repeats, seed })
-  simulation.run_tick()
-  expect simulation.fleet.air.size == 200
-  for index in reverse 0..200 { simulation.land(index) }
-  simulation
-}
-
-test "a post gets a reply for each time that it's counted as heard" {
-  simulation = land_200_posts(each(0, 30, 100), each(0, 30, 100), 1)
-  traffic = simulation.traffic
-  expect traffic.heard + traffic.lost == 200 and traffic.missed == 0
-  expect simulation.fleet.air.all(message => message.kind is :reply)
-  expect simulation.fleet.air.size == traffic.heard + traffic.repeated
-}
-
-test "messages are lost and repeated as often as was asked" {
-  expect land_200_posts(0, 0, 1).traffic == Traffic { heard: 200 }
-  expect land_200_posts(0, 100, 1).traffic == Traffic { heard: 200, repeated: 200 }
-  expect land_200_posts(100, 100, 1).traffic == Traffic { lost: 200 }
-
-  // Of 2,000 posts, 400 should be lost and 800 repeated. This allows three standard deviations.
-  samples = List.filled_by(10, seed => land_200_posts(20, 50, seed).traffic)
-  expect 346 <= samples.sum(traffic => traffic.lost) <= 454
-  expect 734 <= samples.sum(traffic => traffic.repeated) <= 866
 }
 
 test "a message takes 3 ticks on average, and some take much longer than others" {
@@ -300,19 +277,6 @@ test "until the reconnection, no radio learns anything from across the ridge" (
   })
 }
 
-test "a post crosses the ridge from the very tick of the reconnection, and not before" {
-  settings = Settings { teams: 4, cut_off: 2, standby: 1, absent: 0, spread: 0, reconnect: 100 }
-  var simulation = Simulation(Settings { ..settings, loss: 0, repeats: 0 })
-  simulation.run_tick()
-
-  // Each of the four teams posts to four radios. Two posts stay behind the ridge, and four in
-  // front.
-  (tick, heard) = each((1, 6), (50, 6), (99, 6), (100, 16), (101, 16))
-  simulation.now = tick
-  for index in reverse 0..16 { simulation.land(index) }
-  expect simulation.traffic == Traffic { heard, missed: 16 - heard }
-}
-
 test "on every tick, a radio can be reached exactly if it's on and no ridge is in the way" (
   cut_off: Few,
   reconnect: Spread?,
@@ -331,36 +295,6 @@ test "on every tick, a radio can be reached exactly if it's on and no ridge is i
       }
     }
   })
-}
-
-test "a clash is recorded with the rivals and the rank that the team's board gave" {
-  seed = each(0..10)
-  var simulation =
-    Simulation(Settings { teams: 12, standby: 0, absent: 0, spread: 0, loss: 0, repeats: 0, seed })
-  simulation.run_tick()
-
-  var rng = random.new(seed), highest_rank = 0
-  while not simulation.fleet.air.is_empty() {
-    index = rng.below(simulation.fleet.air.size)
-    seat = simulation.fleet.air[index].to
-    recorded = simulation.histories[seat].entries.size
-    simulation.land(index)
-
-    entries = simulation.histories[seat].entries[recorded..]
-    if entries.first()?.event is some(:clashed(number, rivals, rank)) {
-      var place = 1, holders = List<Seat>()
-      for other, slot in simulation.fleet.radios[seat].board.slots {
-        if other < seat and slot?.is_settled == false { place += 1 }
-        if other != seat and slot?.number == number { holders.push(other) }
-      }
-
-      expect rank == place and rivals == holders
-      highest_rank = max(highest_rank, rank)
-    }
-  }
-
-  // It needn't be 12, since a team ranks only those that it has heard of.
-  expect highest_rank >= 10
 }
 
 test "teams arrive all through the spread, and make their first suggestion on arriving" {
@@ -435,7 +369,7 @@ test "a waiting team posts every 12 ticks to the very end, and at once when it's
 }
 
 fn Simulation.messages_sent(self) -> Int {
-  @fleet.air.size + @traffic.heard + @traffic.lost + @traffic.missed
+  @fleet.air.size + @channel.traffic.heard + @channel.traffic.lost + @channel.traffic.missed
 }
 
 type Reconnect = Int where 0 <= it <= 1000
@@ -618,10 +552,10 @@ test "on a day, the seed decides which messages are lost and repeated" {
   radios = List.filled_by(40, n => "radio R{n} {roster.id_text(u64(n))}")
   plan = day_of(radios + List.filled_by(40, n => "0 R{n} on") + ["0 R0 asks"])
   settings = Settings { loss: 30, repeats: 30, steady: each(false, true) }
-  traffic = run(settings, plan).traffic
+  traffic = run(settings, plan).channel.traffic
   expect traffic.lost > 0 and traffic.repeated > 0
-  expect run(settings, plan).traffic == traffic
-  expect run(Settings { ..settings, seed: 2 }, plan).traffic != traffic
+  expect run(settings, plan).channel.traffic == traffic
+  expect run(Settings { ..settings, seed: 2 }, plan).channel.traffic != traffic
 }
 
 test "on a day, a team's first post and its reply take at least 2 ticks, and 6 on average" {
