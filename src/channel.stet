@@ -90,7 +90,7 @@ pub fn Channel.land_due(
 }
 
 // This leaves the message in the air, for the caller to discard.
-fn Channel.land(
+inline fn Channel.land(
   edit self,
   edit fleet: Fleet,
   index: Size,

@@ -51,6 +51,7 @@ pub fn Plan.draw(settings: Settings, edit rng: random.Rng) -> Plan {
   members = roster.draw(settings, edit rng)
   arrivals = draw_arrivals(members, settings.spread, edit rng)
   var steps = copy arrivals
+  steps.reserve(settings.restarts)
   for _ in 0..settings.restarts {
     arrival = rng.choice(arrivals) else break
     tick = rng.between(arrival.tick + 1, settings.spread + restart_window)

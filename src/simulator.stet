@@ -154,7 +154,7 @@ fn Simulation.exchange_messages(edit self) {
     note_progress(radio, earlier, @now, edit @histories[radio.seat], edit @posts_at[radio.seat])
   })
 
-  for seat in 0..@devices.size {
+  for seat in 0..@posts_at.size {
     if @posts_at[seat] is some(tick) and tick <= @now and @devices[seat].is_on(@now) { @post(seat) }
   }
 }
