@@ -19,13 +19,17 @@ pub data Traffic { heard: Int = 0, repeated: Int = 0, lost: Int = 0, missed: Int
 
 pub type Channel {
   pub readonly traffic: Traffic = Traffic {},
-  pub readonly due: Size = 0,  // how many messages may land in this tick
-  // In a steady run, these are for the messages after those.
+  // how many messages, from the front of the air, may land in this tick
+  pub readonly due: Size = 0,
+
+  // In a steady run, this is when each of the other messages was sent, up to the start of this
+  // tick.
   pub readonly sent_at: List<Tick> = [],
   pub readonly air_at_start: ProofOnly<List<Message>> = proof_only([]),  // when this tick began
   settings: Settings,
   rng: random.Rng,
 }
+  claim @settings.steady or @sent_at.is_empty()
 
 pub fn Channel.new(settings: Settings, take rng: random.Rng) -> Channel {
   Channel { settings, rng }

@@ -27,6 +27,7 @@ pub type Plan {
   pub readonly members: List<Member>,  // by seat, so in order of identifier
   pub readonly steps: List<Step>,      // in the order that they happen
 }
+  // These are the limits on every run. An `off` counts as a restart.
   claim @members.size <= 500
   claim @steps.count(step => step.action is :off | :restarts(_)) <= 100_000
 
@@ -52,7 +53,9 @@ pub fn Plan.draw(settings: Settings, edit rng: random.Rng) -> Plan {
   arrivals = draw_arrivals(members, settings.spread, edit rng)
   var steps = copy arrivals
   steps.reserve(settings.restarts)
-  for _ in 0..settings.restarts {
+  for drawn in 0..settings.restarts {
+    invariant steps.count(step => step.action is :off | :restarts(_)) == drawn
+
     arrival = rng.choice(arrivals) else break
     tick = rng.between(arrival.tick + 1, settings.spread + restart_window)
     steps.push(Step { tick, seat: arrival.seat, action: :restarts(rng.between(1, max_downtime)) })
@@ -65,6 +68,8 @@ pub fn Plan.draw(settings: Settings, edit rng: random.Rng) -> Plan {
 }
 
 fn draw_arrivals(members: [Member], spread: Tick, edit rng: random.Rng) -> List<Step> {
+  claim result.count(step => step.action is :off | :restarts(_)) == 0
+
   var arrivals = List<Step>()
   for seat, member in members {
     match member.role {

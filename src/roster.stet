@@ -9,6 +9,8 @@ pub data Member { id: u64, name: Text, role: Role, is_cut_off: Bool = false }
 
 // The members have different identifiers and are sorted by them, so a member's index is its seat.
 pub fn draw(settings: Settings, edit rng: random.Rng) -> List<Member> {
+  claim result.size == settings.teams + settings.standby + settings.absent
+
   var roles = List.filled(settings.teams, Role.team)
   roles.grow_by(settings.standby, :standby)
   roles.grow_by(settings.absent, :absent)

@@ -26,9 +26,9 @@ pub type Simulation {
   steps_taken: Size = 0,
   posts_at: List<Tick?>,  // by seat, when a team is next due to post, or none if it isn't one yet
 }
-  // No run is larger than this, since its memory grows with the cube of the count of teams.
+  // No run is larger than this, since its memory grows with the cube of the count of teams. Plan
+  // claims the limit on restarts.
   claim @devices.size == @fleet.radios.size <= 500
-  claim @plan.steps.count(step => step.action is :off | :restarts(_)) <= 100_000
 
   // The channel times only messages that are in the air.
   claim @channel.sent_at.size <= @fleet.air.size
