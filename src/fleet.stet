@@ -8,9 +8,12 @@ pub type Fleet {
   pub readonly radios: List<Radio>,
   pub readonly air: List<Message> = [],
   disks: List<Board>,
-  witnesses: ProofOnly<List<List<Bool>>>,  // See safety.witnesses_after.
+
+  // Only the proof uses this. It follows each radio's own witnesses until that team settles, and
+  // then keeps them, even through a restart. See safety.witnesses_after.
+  lasting_witnesses: ProofOnly<List<List<Bool>>>,
 }
-  claim safety.is_safe(@radios, @air, @witnesses)
+  claim safety.is_safe(@radios, @air, @lasting_witnesses)
   claim @disks.size == @radios.size and every seat, radio in @radios { @disks[seat] == radio.board }
 
   // No two teams have settled on the same number.
@@ -55,7 +58,7 @@ pub fn Fleet.new(roster_size: Size) -> Fleet {
   blank = Board.blank(roster_size)
   radios = List.filled_by(roster_size, seat => Radio(seat, blank))
   spec witnesses = radios.map(radio => radio.witnesses)
-  Fleet { radios, disks: List.filled(roster_size, blank), witnesses: proof_only(witnesses) }
+  Fleet { radios, disks: List.filled(roster_size, blank), lasting_witnesses: proof_only(witnesses) }
 }
 
 // The count of teams that have taken part.
@@ -90,12 +93,8 @@ pub fn Fleet.join(edit self, seat: Seat, named: CallNumber? = none) {
   }
 
   actions = @radios[seat].join(named)
-  proof safety.step_is_safe(old @radios, @radios, @air, @witnesses, seat, none)
-  @witnesses = proof_only(safety.witnesses_after(@witnesses, (old @radios)[seat], @radios[seat]))
-  proof safety.settled_teams_differ(@radios, @witnesses)
-  proof safety.sending_is_safe(@radios, @air, @witnesses, seat, actions.send)
   carry_out(actions, edit @disks[seat], edit @air)
-  proof safety.majorities_have_saved(@radios, @air, @witnesses, @disks)
+  @lasting_witnesses = proof_only((old self).prove_step(@radios, @air, @disks, seat, none))
 }
 
 pub fn Fleet.repost(edit self, seat: Seat) {
@@ -134,12 +133,8 @@ pub fn Fleet.deliver(edit self, index: Size) {
 
   seat = @air[index].to
   actions = @radios[seat].receive(@air[index])
-  proof safety.step_is_safe(old @radios, @radios, @air, @witnesses, seat, @air[index])
-  @witnesses = proof_only(safety.witnesses_after(@witnesses, (old @radios)[seat], @radios[seat]))
-  proof safety.settled_teams_differ(@radios, @witnesses)
-  proof safety.sending_is_safe(@radios, @air, @witnesses, seat, actions.send)
   carry_out(actions, edit @disks[seat], edit @air)
-  proof safety.majorities_have_saved(@radios, @air, @witnesses, @disks)
+  @lasting_witnesses = proof_only((old self).prove_step(@radios, @air, @disks, seat, message))
 }
 
 // The last message in the air takes this one's index.
@@ -178,12 +173,41 @@ pub fn Fleet.restart(edit self, seat: Seat) {
   claim @radios == (old @radios).with_item_at(seat, @radios[seat]) and @air == old @air
 
   @radios[seat] = Radio(seat, @disks[seat])
-  proof safety.step_is_safe(old @radios, @radios, @air, @witnesses, seat, none)
-  @witnesses = proof_only(safety.witnesses_after(@witnesses, (old @radios)[seat], @radios[seat]))
+  @lasting_witnesses = proof_only((old self).prove_step(@radios, @air, @disks, seat, none))
 }
 
 fn carry_out(take actions: Actions, edit disk: Board, edit air: List<Message>) {
   Actions { save, send } = take actions
   if take save is some(board) { disk = board }
   air.append(send)
+}
+
+// Proves that the fleet's claims still hold once the radio at `seat` has taken a step, and has
+// saved and sent what it had to. `self` is the fleet before that, and the lists are as they are
+// after it. Returns the next `lasting_witnesses`.
+spec fn Fleet.prove_step(
+  self,
+  radios: [Radio],
+  air: [Message],
+  disks: [Board],
+  seat: Int,
+  heard: Message?,
+) -> [List<Bool>] {
+  require safety.is_step(@radios, radios, @air, seat, heard)
+  require @air.is_prefix_of(air), radios[seat].may_send(air[@air.size..])
+  require disks.size == radios.size, every at, radio in radios { disks[at] == radio.board }
+  claim safety.is_safe(radios, air, result) and safety.are_settled_teams_apart(radios)
+  claim every at, team in radios {
+    if team.is_settled() { safety.is_saved_by_majority(disks, at, team.number()) }
+  }
+
+  witnesses = safety.witnesses_after(@lasting_witnesses, @radios[seat], radios[seat])
+  proof {
+    safety.step_is_safe(@radios, radios, @air, @lasting_witnesses, seat, heard)
+    safety.sending_is_safe(radios, @air, witnesses, seat, air[@air.size..])
+    safety.settled_teams_differ(radios, witnesses)
+    safety.majorities_have_saved(radios, air, witnesses, disks)
+  }
+
+  witnesses
 }

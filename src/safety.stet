@@ -212,13 +212,17 @@ pub proof fn sending_is_safe(
   claim is_safe(radios, air + sent, witnesses)
 }
 
-pub proof fn settled_teams_differ(radios: [Radio], witnesses: [List<Bool>]) {
-  require are_witnesses_true(radios, witnesses), are_clashes_noticed(radios, witnesses)
-  claim every team in radios {
+pub spec fn are_settled_teams_apart(radios: [Radio]) -> Bool {
+  every team in radios {
     every other in radios {
       not (team.is_settled() and other.is_settled() and are_rivals(team, other))
     }
   }
+}
+
+pub proof fn settled_teams_differ(radios: [Radio], witnesses: [List<Bool>]) {
+  require are_witnesses_true(radios, witnesses), are_clashes_noticed(radios, witnesses)
+  claim are_settled_teams_apart(radios)
 
   // Two majorities share a witness, so one of two settled rivals would have noticed the other.
   prove every a in 0..radios.size {
@@ -226,6 +230,10 @@ pub proof fn settled_teams_differ(radios: [Radio], witnesses: [List<Bool>]) {
       not (radios[a].is_settled() and radios[b].is_settled() and are_rivals(radios[a], radios[b]))
     }
   }
+}
+
+pub spec fn is_saved_by_majority(disks: [Board], seat: Int, number: Int) -> Bool {
+  2 * disks.count(disk => disk.number_of(seat) == number) > disks.size
 }
 
 pub proof fn majorities_have_saved(
@@ -237,9 +245,7 @@ pub proof fn majorities_have_saved(
   require is_safe(radios, air, witnesses)
   require disks.size == radios.size, every seat, radio in radios { disks[seat] == radio.board }
   claim every seat, team in radios {
-    if team.is_settled() {
-      2 * disks.count(disk => disk.number_of(seat) == team.number()) > disks.size
-    }
+    if team.is_settled() { is_saved_by_majority(disks, seat, team.number()) }
   } by {
     witnesses_have_saved(witnesses[seat], disks, seat, team.number())
   }
