@@ -1,12 +1,15 @@
 // Reads the file for --day, which has a roster and then what each radio does and when.
 import io
+import system
 import ./board { CallNumber, Seat }
 import ./plan { Action, Plan, Step }
 import ./roster { Member }
+import ./settings { max_radios, max_restarts }
 
 const last_tick = 1_000_000
 const max_name_size = 20
 const max_named_number = 999
+const max_restarts_text = system.unquoted_line(max_restarts.with_commas())
 
 pub table Mistake | message: LogLine {
   bad_radio       | "expected radio NAME IDENTIFIER"
@@ -20,14 +23,14 @@ pub table Mistake | message: LogLine {
   late_radio      | "the roster has to come before the events"
   repeated_name   | "this name is already on the roster"
   repeated_id     | "this identifier is already on the roster"
-  too_many_radios | "the roster has more than 500 radios"
+  too_many_radios | "the roster has more than {max_radios} radios"
   earlier_tick    | "this tick is earlier than the last event's"
   unknown_name    | "this name isn't on the roster"
   already_on      | "this radio is already on"
   already_off     | "this radio is already off"
   asks_while_off  | "a radio can't ask while it's off"
   asks_again      | "this team has already asked"
-  too_many_offs   | "radios switch off more than 100,000 times"
+  too_many_offs   | "radios switch off more than {max_restarts_text} times"
 }
 
 pub data WrongLine { number: Int, mistake: Mistake }
@@ -41,6 +44,7 @@ type Day {
   off_count: Int = 0,
   line_count: Int = 0,
 }
+  // Claims spell the limits out, so that a slip in a constant can't change them too.
   claim @members.size <= 500
   claim @steps.count(step => step.action is :off | :restarts(_)) == @off_count <= 100_000
 
@@ -76,7 +80,7 @@ fn Day.add_radio(edit self, words: [[u8]]) {
   id = parse_id(id_word) else fail Mistake.bad_id
   if @seats.has(name) { fail Mistake.repeated_name }
   if @members.any(member => member.id == id) { fail Mistake.repeated_id }
-  if @members.size == 500 { fail Mistake.too_many_radios }
+  if @members.size == max_radios { fail Mistake.too_many_radios }
 
   // This moves other radios to later seats, which is safe because no step refers to one yet.
   @members.insert(@members.count(member => member.id < id), Member { id, name, role: :absent })
@@ -98,7 +102,7 @@ fn Day.check(self, take event: Event) -> Step {
   match event.action {
     :on if is_on => fail Mistake.already_on
     :off if not is_on => fail Mistake.already_off
-    :off if @off_count == 100_000 => fail Mistake.too_many_offs
+    :off if @off_count == max_restarts => fail Mistake.too_many_offs
     :asks(_) if not is_on => fail Mistake.asks_while_off
     :asks(_) if @members[seat].role is :team => fail Mistake.asks_again
     else => Step { tick: event.tick, seat, action: event.action }
@@ -106,7 +110,7 @@ fn Day.check(self, take event: Event) -> Step {
 }
 
 fn Day.apply(edit self, take step: Step) {
-  proved require if step.action is :off { @off_count < 100_000 }
+  proved require if step.action is :off { @off_count < max_restarts }
 
   match step.action {
     :on => {

@@ -165,3 +165,8 @@ test "the 100,000th off is read, and the 100,001st is wrong, whichever radio it'
   file = pair + "0 Ash on\n0 Ash off\n".repeat(100_000) + "0 Elm on\n0 Elm off"
   expect parse(file) fails WrongLine { number: 200_004, mistake: :too_many_offs }
 }
+
+test "the mistakes about a limit give its figure" {
+  expect Mistake.too_many_radios.message == "the roster has more than 500 radios"
+  expect Mistake.too_many_offs.message == "radios switch off more than 100,000 times"
+}

@@ -2,6 +2,11 @@
 import cli
 import system
 
+// These limit every run, with or without a day. The text of --help and the messages of the `where`
+// on Settings have to spell them out, since neither can use a constant.
+pub const max_radios = 500
+pub const max_restarts = 100_000
+
 pub type Percent = Int where 0 <= it <= 100
 
 // Simulates volunteer teams' radios picking short call numbers without a leader.
@@ -33,9 +38,9 @@ pub data Settings {
   seed: Int = 1,            // the same seed and options give the same run
   steady: Bool = false,     // every message takes exactly 3 ticks, and they land in the order sent
 }
-  where teams + standby + absent <= 500,
+  where teams + standby + absent <= max_radios,
     "--teams, --standby and --absent add up to more than 500 radios",
-    restarts <= 100_000, "--restarts is above 100,000",
+    restarts <= max_restarts, "--restarts is above 100,000",
     cut_off <= teams, "--cut-off is above --teams"
 
 pub Settings is cli.Cli
@@ -45,22 +50,26 @@ const replaced_by_day: List<Text> = [
   "--teams", "--standby", "--absent", "--spread", "--restarts", "--cut-off", "--reconnect",
 ]
 
+// A mistake about --day outranks any that `cli.read` finds, so it's looked for whether or not that
+// fails. It can't be looked for first, because --help, which `cli.read` prints, outranks both.
 pub fn from_command_line() -> Options {
   options = cli.read<Options>("callsigns") catch e {
-    fail clash_with_day() else with_limit_named(e)
+    fail mistake_about_day() else with_limit_named(e)
   }
 
-  if clash_with_day() is some(error) { fail error }
+  if mistake_about_day() is some(error) { fail error }
   options
 }
 
-fn clash_with_day() -> cli.Error? {
-  day_count = times_given("--day")
-  if day_count == 0 { return none }
-  if day_count > 1 {
-    return cli.invalid("callsigns", "--day can't be given more than once")
+fn mistake_about_day() -> cli.Error? {
+  match times_given("--day") {
+    0 => none
+    1 => option_replaced_by_day()
+    else => cli.invalid("callsigns", "--day can't be given more than once")
   }
+}
 
+fn option_replaced_by_day() -> cli.Error? {
   option = try replaced_by_day.first_where(name => times_given(name) > 0)
   cli.invalid("callsigns", "{system.unquoted_line(option)} can't be used with --day")
 }
@@ -71,7 +80,7 @@ fn clash_with_day() -> cli.Error? {
 fn times_given(option: Str) -> Size { Env.args().count(argument => argument.cut('=').0 == option) }
 
 // A figure that's too large for a Size is refused before the limits above are checked, in words
-// that don't give them. Their messages are repeated here, since a `where` can't use a constant.
+// that don't give them. So this refuses it as it would a figure that's just over its limit.
 fn with_limit_named(take error: cli.Error) -> cli.Error {
   if error.reason is not :invalid { return error }
 
@@ -79,10 +88,13 @@ fn with_limit_named(take error: cli.Error) -> cli.Error {
   figure = Env.args()[position].trim_prefix("{error.name}=")
   if figure.starts_with("-") { return error }
 
-  match "{error.name}" {
-    "--teams" | "--standby" | "--absent" =>
-      cli.invalid("callsigns", "--teams, --standby and --absent add up to more than 500 radios")
-    "--restarts" => cli.invalid("callsigns", "--restarts is above 100,000")
-    else => error
+  option = "{error.name}"
+  limit = match option {
+    "--teams" | "--standby" | "--absent" => max_radios
+    "--restarts" => max_restarts
+    else => return error
   }
+
+  _ = cli.parse<Settings>("callsigns", [option, "{limit + 1}"]) catch refusal { return refusal }
+  panic("Settings refuses a figure that's over its limit")
 }
