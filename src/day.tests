@@ -10,6 +10,11 @@ pub fn parse(file: [u8]) -> Plan {
 
 pub fn day_of(lines: [Text]) -> Plan { parse(lines.join("\n")) }
 
+// A day's roster, with identifiers that rise in the order of these names.
+pub fn roster_of(names: [Str]) -> Text {
+  List.filled_by(names.size, at => "radio {names[at]} {id_text(u64(at + 1))}\n").join("")
+}
+
 const pair = "radio Ash 0000-0000-0000-000B\nradio Elm 0000-0000-0000-000A\n"
 
 test "seats go by identifier, in either case, and steps stay in the file's order" {

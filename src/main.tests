@@ -1,6 +1,6 @@
 // What the tests in end_to_end/ share. They run the real main on a simulated machine.
 import server/scenarios { CommandResult, run_command, write_file }
-import ./roster { id_text }
+import ./day { roster_of }
 
 pub fn with_tool(scene: fn()) { scenarios.run(main, autostart: false, scene) }
 
@@ -11,11 +11,6 @@ pub fn run_day(file: [u8], options: Str = "--steady --loss 0 --repeats 0") -> Co
 
 pub fn refusal(message: Str) -> CommandResult {
   CommandResult { exit_code: 2, stderr: "callsigns: {message}\n" }
-}
-
-// A day's roster, with identifiers that rise in the order of these names.
-pub fn roster_of(names: [Str]) -> Text {
-  List.filled_by(names.size, at => "radio {names[at]} {id_text(u64(at + 1))}\n").join("")
 }
 
 pub const three_on = roster_of(["Ash", "Elm", "Fir"]) + "0 Ash on\n0 Elm on\n0 Fir on\n"

@@ -1,13 +1,15 @@
 import ./channel { Traffic }
-import ./day { day_of }
+import ./day { day_of, parse, roster_of }
 import ./drawn_days { draw_lines, is_on_at, place_at }
 import ./plan { arrival_of, restarts_of }
 import ./radio { Radio }
-import ./roster
 import ./settings { Percent }
 
 type Few = Int where 0 <= it <= 5
 type Spread = Int where 0 <= it <= 150
+type Patience = Int where 0 <= it <= 150
+type Reconnect = Int where 0 <= it <= 150
+type LateReconnect = Int where 0 <= it <= 1000
 type Restarts = Int where 0 <= it <= 40
 type Loss = Int where 0 <= it <= 70
 
@@ -164,12 +166,9 @@ test "different seeds give different rosters, however large they are" {
 }
 
 // Goes through the ticks that `run` does, and passes on the simulation before and after each.
-fn watch_ticks(settings: Settings, check: fn(Simulation, Simulation)) {
-  watch(Simulation(settings), run(settings), check)
-}
-
-fn watch(take start: Simulation, finished: Simulation, check: fn(Simulation, Simulation)) {
-  var simulation = start
+fn watch_ticks(settings: Settings, day: Plan?, check: fn(Simulation, Simulation)) {
+  finished = run(settings, day)
+  var simulation = Simulation(settings, day)
   for tick in 0..=finished.now {
     simulation.now = tick
     earlier = copy simulation
@@ -178,6 +177,7 @@ fn watch(take start: Simulation, finished: Simulation, check: fn(Simulation, Sim
   }
 
   expect simulation.devices == finished.devices and simulation.histories == finished.histories
+  expect simulation.posts_at == finished.posts_at
   expect simulation.channel.traffic == finished.channel.traffic
 }
 
@@ -196,7 +196,7 @@ test "a restart wipes a radio's memory, and one that's off neither hears nor sen
 ) {
   settings = Settings { teams, standby, absent, restarts, patience: 30, seed }
   plan = Simulation(settings).plan
-  watch_ticks(settings, (earlier, later) => {
+  watch_ticks(settings, none, (earlier, later) => {
     for seat, radio in earlier.fleet.radios {
       if not is_off(plan, seat, later.now) { continue }
 
@@ -213,7 +213,11 @@ test "a message takes 3 ticks on average, and some take much longer than others"
   // on each tick, which leaves 200, then 133, and 12 after eight.
   settings = Settings { teams: 1, standby: 0, absent: 300, spread: 0, restarts: 0 }
   var in_air = List<Int>()
-  watch_ticks(Settings { ..settings, patience: 8 }, (_, later) => in_air.push(later.fleet.air.size))
+  watch_ticks(
+    Settings { ..settings, patience: 8 },
+    none,
+    (_, later) => in_air.push(later.fleet.air.size),
+  )
   expect in_air[0] == 300
   expect 176 <= in_air[1] <= 224 and 108 <= in_air[2] <= 159 and 2 <= in_air[8] <= 21
 }
@@ -227,7 +231,7 @@ test "in a steady run, a tick lands just the messages that were sent 3 ticks bef
 ) {
   settings = Settings { teams, loss, repeats, restarts, patience: 30, seed, steady: true }
   var sent: List<Int> = [0, 0, 0]
-  watch_ticks(settings, (earlier, later) => {
+  watch_ticks(settings, none, (earlier, later) => {
     landed = sent[sent.size - 3]
     sent.push(later.messages_sent() - earlier.messages_sent())
     expect later.fleet.air.size == sent.last_items(3).sum()
@@ -240,7 +244,7 @@ test "in a steady run, a tick lands just the messages that were sent 3 ticks bef
 test "in a steady run, teams post in order of identifier, and replies follow in that order" {
   settings = Settings { teams: 3, standby: 0, absent: 0, spread: 0, restarts: 0, steady: true }
   var routes = List<List<(Seat, Seat)>>()
-  watch_ticks(Settings { ..settings, loss: 0, repeats: 0, seed: each(0..5) }, (_, later) => {
+  watch_ticks(Settings { ..settings, loss: 0, repeats: 0, seed: each(0..5) }, none, (_, later) => {
     routes.push(later.fleet.air.map(message => (message.from, message.to)))
   })
 
@@ -259,11 +263,11 @@ test "in a steady run with no faults, teams that arrive close together all settl
 test "until the reconnection, no radio learns anything from across the ridge" (
   cut_off: Few,
   standby: Few,
-  reconnect: Spread?,
+  reconnect: Reconnect?,
   seed: Int,
 ) {
   settings = Settings { standby, cut_off, reconnect, patience: 100, seed }
-  watch_ticks(settings, (_, later) => {
+  watch_ticks(settings, none, (_, later) => {
     if reconnect is some(tick) and later.now >= tick { return }
 
     sides = later.devices.map(device => device.member.is_cut_off)
@@ -279,13 +283,13 @@ test "until the reconnection, no radio learns anything from across the ridge" (
 
 test "on every tick, a radio can be reached exactly if it's on and no ridge is in the way" (
   cut_off: Few,
-  reconnect: Spread?,
+  reconnect: Reconnect?,
   restarts: Restarts,
   seed: Int,
 ) {
   settings = Settings { standby: 2, cut_off, reconnect, restarts, patience: 30, seed }
   plan = Simulation(settings).plan
-  watch_ticks(settings, (_, later) => {
+  watch_ticks(settings, none, (_, later) => {
     is_ridge_in_force = later.now < (reconnect else Int.max_value())
     for to, receiver in plan.members {
       is_listening = not is_off(plan, to, later.now)
@@ -312,13 +316,12 @@ test "a team's history has each planned restart, and none cuts an earlier one sh
   seed: Int,
 ) {
   settings = Settings { restarts, seed }
-  plan = Simulation(settings).plan
   simulation = run(settings)
   for seat, device in simulation.devices {
     if device.member.role is not :team { continue }
 
     var planned = List<(Tick, Int)>(), back_at = 0
-    for (tick, downtime) in restarts_of(plan, seat) {
+    for (tick, downtime) in restarts_of(simulation.plan, seat) {
       back_at = max(back_at, tick + downtime)
       planned.push((tick, back_at - tick))
     }
@@ -336,7 +339,7 @@ test "a team's radio is off exactly when the latest restart in its history says 
   restarts: Restarts,
   seed: Int,
 ) {
-  watch_ticks(Settings { teams, standby: 0, absent: 0, restarts, seed }, (_, later) => {
+  watch_ticks(Settings { teams, standby: 0, absent: 0, restarts, seed }, none, (_, later) => {
     for seat in 0..teams {
       var back_at = arrival_of(later.plan, seat) else panic("every team arrives")
       for entry in later.histories[seat].entries {
@@ -354,7 +357,7 @@ test "a waiting team posts every 12 ticks to the very end, and at once when it's
   team = plan.members.find_where(member => member.role is :team) else panic("no team")
 
   var due = 0
-  watch_ticks(settings, (earlier, later) => {
+  watch_ticks(settings, none, (earlier, later) => {
     posts = later.messages_sent() - earlier.messages_sent()
     if is_off(plan, team, later.now) {
       expect posts == 0
@@ -372,14 +375,12 @@ fn Simulation.messages_sent(self) -> Int {
   @fleet.air.size + @channel.traffic.heard + @channel.traffic.lost + @channel.traffic.missed
 }
 
-type Reconnect = Int where 0 <= it <= 1000
-
 test "a run ends once all that's planned is over and nobody waits, or patience runs out" (
   absent: Few,
   cut_off: Few,
   restarts: Restarts,
-  reconnect: Reconnect?,
-  patience: Spread,
+  reconnect: LateReconnect?,
+  patience: Patience,
   seed: Int,
 ) {
   settings = Settings { standby: 0, absent, cut_off, restarts, reconnect, patience, seed }
@@ -413,7 +414,7 @@ test "on any day, a radio that's off sends and hears nothing, and none hears ano
 ) {
   plan = day_of(draw_lines(seed))
   settings = Settings { loss, repeats, patience: 30, seed, steady }
-  watch(Simulation(settings, plan), run(settings, plan), (earlier, later) => {
+  watch_ticks(settings, plan, (earlier, later) => {
     now = later.now
     for seat, radio in earlier.fleet.radios {
       is_on = is_on_at(plan, seat, now)
@@ -446,12 +447,11 @@ test "on any day, a tick lands only what was in the air, so an attempt takes at 
 ) {
   plan = day_of(draw_lines(seed))
   settings = Settings { loss, repeats, patience: 30, seed, steady }
-  finished = run(settings, plan)
-  watch(Simulation(settings, plan), finished, (earlier, later) => {
+  watch_ticks(settings, plan, (earlier, later) => {
     expect later.fleet.air.size >= later.messages_sent() - earlier.messages_sent()
   })
 
-  for history in finished.histories {
+  for history in run(settings, plan).histories {
     var began_at = 0
     for entry in history.entries {
       match entry.event {
@@ -528,29 +528,26 @@ test "15 ticks with a majority end an attempt, whenever they start and whatever 
   )
   (lead, repeats) = (each(0..=7), each(0, 100))
   for first in 10..22 {
-    plan = day_of([
-      "radio Elm 0000-0000-0000-0001",
-      "radio Oak 0000-0000-0000-0002",
-      "radio Fir 0000-0000-0000-0003",
-      "radio Ash 0000-0000-0000-0004",
-      "0 Elm moves hill",
-      "0 Oak moves hill",
-      "0 Elm on",
-      "0 Oak on",
-      "0 Fir on",
-      "0 Elm asks",
-      "{first - lead} {earlier}",
-      "{first} {at_start}",
-      "{first} Fir moves hill",
-      "{first + 15} Fir moves base",
-    ])
-    check_visits(plan, repeats, 1)
+    events = """
+      0 Elm moves hill
+      0 Oak moves hill
+      0 Elm on
+      0 Oak on
+      0 Fir on
+      0 Elm asks
+      {first - lead} {earlier}
+      {first} {at_start}
+      {first} Fir moves hill
+      {first + 15} Fir moves base
+      """
+    check_visits(parse(roster_of(["Elm", "Oak", "Fir", "Ash"]) + events), repeats, 1)
   }
 }
 
 test "on a day, the seed decides which messages are lost and repeated" {
-  radios = List.filled_by(40, n => "radio R{n} {roster.id_text(u64(n))}")
-  plan = day_of(radios + List.filled_by(40, n => "0 R{n} on") + ["0 R0 asks"])
+  names = List.filled_by(40, n => "R{n}")
+  switch_ons = names.map(name => "0 {name} on\n").join("")
+  plan = parse(roster_of(names.map(name => name[..])) + switch_ons + "0 R0 asks")
   settings = Settings { loss: 30, repeats: 30, steady: each(false, true) }
   traffic = run(settings, plan).channel.traffic
   expect traffic.lost > 0 and traffic.repeated > 0
@@ -559,13 +556,7 @@ test "on a day, the seed decides which messages are lost and repeated" {
 }
 
 test "on a day, a team's first post and its reply take at least 2 ticks, and 6 on average" {
-  plan = day_of([
-    "radio Ash 0000-0000-0000-0001",
-    "radio Truck 0000-0000-0000-0002",
-    "0 Ash on",
-    "0 Truck on",
-    "0 Ash asks",
-  ])
+  plan = parse(roster_of(["Ash", "Truck"]) + "0 Ash on\n0 Truck on\n0 Ash asks")
   ticks = List.filled_by(1000, seed => run(Settings { loss: 0, repeats: 0, seed }, plan).now)
 
   // This allows three standard deviations.

@@ -1,8 +1,9 @@
 // A day's file: its mistakes, its comments and its line ends.
 import random
 import server/scenarios { CommandResult, run_command }
+import ../day { roster_of }
 import ../drawn_days { draw_lines }
-import ../main { refusal, roster_of, run_day, with_tool }
+import ../main { refusal, run_day, with_tool }
 
 test "a day that can't be read is refused" with scenarios {
   with_tool(() => {

@@ -1,6 +1,7 @@
 // The reports of days, in which radios switch, move and ask when a file says so.
 import server/scenarios { CommandResult }
-import ../main { roster_of, run_day, with_tool }
+import ../day { roster_of }
+import ../main { run_day, with_tool }
 
 // This is the day in README.md.
 test "the evening crew gets a number once someone is called back" with scenarios {

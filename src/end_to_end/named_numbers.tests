@@ -1,6 +1,7 @@
 // Days on which teams name the numbers that they would like.
 import server/scenarios { CommandResult }
-import ../main { roster_of, run_day, three_on, with_tool }
+import ../day { roster_of }
+import ../main { run_day, three_on, with_tool }
 
 test "teams get the numbers that they name" with scenarios {
   events = """
