@@ -41,7 +41,8 @@ pub fn Plan.new(take members: List<Member>, take steps: List<Step>) -> Plan {
 // The tick of the last step, or the end of a restart if that's later.
 pub fn Plan.last_tick(self) -> Tick {
   var last = @steps.last()?.tick else 0
-  for step in @steps {
+  for step in reverse @steps {
+    if step.tick + max_downtime <= last { break }  // No earlier restart can end after that.
     if step.action is :restarts(downtime) { last = max(last, step.tick + downtime) }
   }
 
