@@ -331,3 +331,9 @@ test "a radio that switches on late passes over a number that others could have"
     """
   with_tool(() => { expect run_day(file) == CommandResult { stdout: expected } })
 }
+
+test "it prints the call numbers in README.md's example of a named number" with scenarios {
+  events = "0 Ash asks 1\n20 Fir asks 3\n40 Elm asks 3\n"
+  expected = "\nCall numbers\n    1  Ash\n    3  Fir\n    4  Elm  (asked for 3)\n\n"
+  with_tool(() => { expect run_day(three_on + events).stdout.contains(expected) })
+}
