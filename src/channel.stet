@@ -19,13 +19,16 @@ pub data Traffic { heard: Int = 0, repeated: Int = 0, lost: Int = 0, missed: Int
 
 pub type Channel {
   pub readonly traffic: Traffic = Traffic {},
-  // how many messages, from the front of the air, may land in this tick
+
+  // This many messages, from the front of the air, may land in this tick.
   pub readonly due: Size = 0,
 
-  // In a steady run, this is when each of the other messages was sent, up to the start of this
-  // tick.
+  // In a steady run, these are the ticks in which the messages behind those were sent. Any that are
+  // sent in this tick are added when the next one begins.
   pub readonly sent_at: List<Tick> = [],
-  pub readonly air_at_start: ProofOnly<List<Message>> = proof_only([]),  // when this tick began
+
+  // Only the proof uses this. It's the air as it was when this tick began.
+  pub readonly air_at_start: ProofOnly<List<Message>> = proof_only([]),
   settings: Settings,
   rng: random.Rng,
 }
@@ -93,7 +96,8 @@ pub fn Channel.land_due(
   }
 }
 
-// This leaves the message in the air, for the caller to discard.
+// This leaves the message in the air, for the caller to discard. It's inline because a call for
+// each message makes a long wait some 10% slower.
 inline fn Channel.land(
   edit self,
   edit fleet: Fleet,

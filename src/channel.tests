@@ -2,10 +2,11 @@ import ./board { Seat }
 import ./history { History }
 import ./roster { Member }
 
-// Radios that are all on and in one place, with nothing to drive them but a test.
+// Radios that are all on and in one place, whose messages a test lands one by one.
 data Scene { channel: Channel, fleet: Fleet, devices: List<Device>, histories: List<History> }
 
-// The first seats are the teams, which have all just asked. The first of those are cut off.
+// The first seats are the teams, which have all just asked. The first `cut_off` of those
+// are behind the ridge.
 fn Scene.new(settings: Settings) -> Scene {
   size = settings.teams + settings.standby
   devices = List.filled_by(size, seat => {
